@@ -1,0 +1,141 @@
+// The loop of charms, and which words can be spelled by stepping around it.
+import json { Json }
+
+pub const first_charms = 3
+pub const last_age = 18
+pub const most_charms = first_charms + last_age
+
+pub type Letter = u8 where 'a' <= it <= 'z'
+
+// Charms are numbered in the order that they were given, which decides their shape and chime.
+pub type Serial = Int where 0 <= it < most_charms
+
+pub data Charm { key serial: Serial, letter: Letter }
+pub Charm is Json
+
+// The charms are listed clockwise, and a charm's index is its "place". The last place is next to
+// the first. Gap n is the stretch of chain that follows place n.
+pub type Bracelet { pub readonly charms: List<Charm> }
+  claim first_charms <= @charms.size <= most_charms
+  claim every charm in @charms { charm.serial < @charms.size }
+  // allow(slow-guard): A bracelet has 21 charms at most.
+  claim every later in 0..@charms.size {
+    every earlier in 0..later { @charms[earlier].serial != @charms[later].serial }
+  }
+
+pub Bracelet is Json
+
+pub fn Bracelet.new(first: Letter, second: Letter, third: Letter) -> Bracelet {
+  Bracelet {
+    charms: [
+      Charm { serial: 0, letter: first },
+      Charm { serial: 1, letter: second },
+      Charm { serial: 2, letter: third },
+    ],
+  }
+}
+
+pub fn Bracelet.size(self) -> Int { @charms.size }
+
+pub fn Bracelet.age(self) -> Int { @charms.size - first_charms }
+
+pub fn Bracelet.has_room_at(self, gap: Int) -> Bool { @age() < last_age and 0 <= gap < @size() }
+
+// This is the only way that a bracelet changes.
+pub fn Bracelet.with_charm(self, letter: Letter, gap: Int) -> Bracelet {
+  require @has_room_at(gap)
+  claim result.size() == @size() + 1
+  claim result.charms[gap + 1].letter == letter
+
+  // Old charms never change order: without the new one, it's the same bracelet.
+  claim result.charms[..gap + 1] + result.charms[gap + 2..] == @charms
+
+  var charms = @charms
+  charms.insert(gap + 1, Charm { serial: @charms.size, letter })
+  Bracelet { charms }
+}
+
+pub fn Bracelet.place_after(self, place: Int) -> Int {
+  if place == @size() - 1 { 0 } else { place + 1 }
+}
+
+fn Bracelet.place_before(self, place: Int) -> Int {
+  if place == 0 { @size() - 1 } else { place - 1 }
+}
+
+pub fn Bracelet.can_step(self, from: Int, to: Int) -> Bool {
+  require 0 <= from < @size() and 0 <= to < @size()
+  claim result == are_touching(@size(), from, to)
+
+  to == from or to == @place_after(from) or to == @place_before(from)
+}
+
+// The two places are the same, or side by side, or at the two ends of the list.
+pub spec fn are_touching(size: Int, a: Int, b: Int) -> Bool {
+  -1 <= a - b <= 1 or a - b == size - 1 or b - a == size - 1
+}
+
+// The rule of spelling: tapping these places gives the word, and no tap skips over a charm.
+pub spec fn is_route(bracelet: Bracelet, word: [u8], route: [Int]) -> Bool {
+  route.size == word.size
+    and word.size > 0
+    and (every i in 0..route.size {
+      0 <= route[i] < bracelet.size() and bracelet.charms[route[i]].letter == word[i]
+    })
+    and (every i in 1..route.size { are_touching(bracelet.size(), route[i - 1], route[i]) })
+}
+
+// If a letter is on several charms, each of them is tried.
+pub fn Bracelet.can_spell(self, word: [u8]) -> Bool {
+  claim result == any start in 0..@size() { @can_spell_from(start, word) }
+
+  for start in 0..@size() {
+    if @can_spell_from(start, word) { return true }
+  }
+
+  false
+}
+
+fn Bracelet.can_spell_from(self, start: Int, word: [u8]) -> Bool {
+  require 0 <= start < @size()
+
+  if word.is_empty() or @charms[start].letter != word[0] { return false }
+  word.size == 1
+    or @can_spell_from(start, word[1..])
+    or @can_spell_from(@place_after(start), word[1..])
+    or @can_spell_from(@place_before(start), word[1..])
+}
+
+// Returns the places to tap for a word.
+pub fn Bracelet.route(self, word: [u8]) -> List<Int>? {
+  claim (result is not none) == @can_spell(word)
+  claim if result is some(route) { is_route(self, word, route) }
+
+  for start in 0..@size() {
+    if @can_spell_from(start, word) { return @route_from(start, word) }
+  }
+
+  none
+}
+
+fn Bracelet.route_from(self, start: Int, word: [u8]) -> List<Int> {
+  proved require 0 <= start < @size() and @can_spell_from(start, word)
+  claim is_route(self, word, result) and result[0] == start
+
+  if word.size == 1 { return [start] }
+
+  rest = word[1..]
+  var next = start
+  if not @can_spell_from(next, rest) { next = @place_after(start) }
+  if not @can_spell_from(next, rest) { next = @place_before(start) }
+  [start] + @route_from(next, rest)
+}
+
+// The search misses nothing: a word that can be tapped out in any way counts as spellable.
+pub proof fn every_route_is_found(bracelet: Bracelet, word: [u8], route: [Int]) {
+  require is_route(bracelet, word, route)
+  claim bracelet.can_spell_from(route[0], word)
+  claim bracelet.can_spell(word)
+
+  if word.size > 1 { every_route_is_found(bracelet, word[1..], route[1..]) }
+}
