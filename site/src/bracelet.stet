@@ -50,7 +50,7 @@ pub fn Bracelet.with_charm(self, letter: Letter, gap: Int) -> Bracelet {
   // Old charms never change order: without the new one, it's the same bracelet.
   claim result.charms[..gap + 1] + result.charms[gap + 2..] == @charms
 
-  var charms = @charms
+  var charms = copy @charms
   charms.insert(gap + 1, Charm { serial: @charms.size, letter })
   Bracelet { charms }
 }

@@ -1,0 +1,147 @@
+// One childhood: the bracelet, the words found on it, and what each birthday does to them.
+import json { Json }
+import random
+import ./bracelet { Bracelet, Letter, last_age }
+import ./dictionary
+import ./offers { Offers }
+
+// Each of these spells at least five words, most of which a child would know.
+const first_letters: List<Text> = [
+  "tea", "set", "sea", "lot", "red", "ear", "top", "not", "hot", "two", "end", "dew", "mad", "ban",
+]
+
+pub type Age = Int where 0 <= it <= last_age
+
+pub data Find { key word: Text, age: Age }
+pub Find is Json
+
+pub type Game {
+  pub readonly seed: u32,
+  pub readonly bracelet: Bracelet,
+  // These are in the order that they were found, and include the words that have been lost.
+  pub readonly finds: List<Find> = [],
+  // These are drawn once a year, so putting a birthday off never gets better ones.
+  pub readonly offers: Offers?,
+  pub readonly is_finished: Bool = false,
+}
+  claim (@offers is none) == (@bracelet.age() == last_age)
+  claim if @is_finished { @bracelet.age() == last_age }
+  // allow(slow-guard): A game has a few hundred finds at most.
+  claim every later in 0..@finds.size {
+    every earlier in 0..later { @finds[earlier].word != @finds[later].word }
+  }
+
+pub Game is Json
+
+pub fn Game.new(seed: u32) -> Game {
+  letters = first_letters[Int(seed) % first_letters.size]
+  Game.starting_with(Bracelet(letters[0], letters[1], letters[2]), seed)
+}
+
+pub fn Game.starting_with(bracelet: Bracelet, seed: u32) -> Game {
+  Game { seed, bracelet, offers: next_offers(bracelet, [], seed) }
+}
+
+fn next_offers(bracelet: Bracelet, finds: [Find], seed: u32) -> Offers? {
+  if bracelet.age() == last_age { return none }
+
+  var rng = random.stream(seed, bracelet.age())
+  offers.draw(bracelet, finds.map(find => find.word), edit rng)
+}
+
+pub fn Game.age(self) -> Age { @bracelet.age() }
+
+pub fn Game.has_found(self, word: Str) -> Bool { @finds.any(find => find.word == word) }
+
+pub fn Game.kept(self) -> List<Find> {
+  claim every find: Find {
+    result.has(find) == (@finds.has(find) and @bracelet.can_spell(find.word))
+  }
+
+  @finds.filter(find => @bracelet.can_spell(find.word))
+}
+
+pub fn Game.lost(self) -> List<Find> { @finds.filter(find => not @bracelet.can_spell(find.word)) }
+
+// These can be spelled now, and haven't been found yet.
+pub fn Game.hidden(self) -> List<Text> {
+  dictionary.words_on(@bracelet).filter(word => not @has_found(word))
+}
+
+pub type Verdict = fresh | known | too_short | not_a_word | out_of_reach
+
+pub fn Game.judge(self, word: Str) -> Verdict {
+  if word.size < dictionary.shortest_word { return :too_short }
+  if not @bracelet.can_spell(word) { return :out_of_reach }
+  if @has_found(word) { return :known }
+  if dictionary.is_word(word) { :fresh } else { :not_a_word }
+}
+
+pub fn Game.ring(edit self, word: Str) -> Verdict {
+  spec is_listed = word.size >= 3 and dictionary.is_word(word)
+  claim (result == :fresh) == (is_listed and @bracelet.can_spell(word) and not old @has_found(word))
+  claim if result == :fresh { @finds == old @finds + [Find { word, age: @age() }] }
+  claim if result != :fresh { @finds == old @finds }
+  claim @bracelet == old @bracelet and @offers == old @offers
+
+  verdict = @judge(word)
+  if verdict == :fresh { @finds.push(Find { word, age: @age() }) }
+  verdict
+}
+
+// What a charm would do. `regained` has found words that an earlier birthday took away.
+pub data Forecast { lost: List<Find>, regained: List<Find>, opened: Int }
+
+pub fn Game.forecast(self, letter: Letter, gap: Int) -> Forecast {
+  require @bracelet.has_room_at(gap)
+
+  grown = @bracelet.with_charm(letter, gap)
+  Forecast {
+    lost: @finds.filter(find => @bracelet.can_spell(find.word) and not grown.can_spell(find.word)),
+    regained: @finds.filter(
+      find => grown.can_spell(find.word) and not @bracelet.can_spell(find.word)
+    ),
+    opened: dictionary.words.count(word => {
+      word.has(letter)
+        and grown.can_spell(word)
+        and not @bracelet.can_spell(word)
+        and not @has_found(word)
+    }),
+  }
+}
+
+pub fn Game.can_add(self, letter: Letter, gap: Int) -> Bool {
+  @offers is some(offered) and offered.has(letter) and @bracelet.has_room_at(gap)
+}
+
+// Returns false, and changes nothing, unless the letter is on offer and the gap exists.
+pub fn Game.celebrate(edit self, letter: Letter, gap: Int) -> Bool {
+  claim result
+    == old (@offers is some(offered) and offered.has(letter) and 0 <= gap < @bracelet.size())
+  claim if result {
+    @bracelet == (old @bracelet).with_charm(letter, gap)
+  } else {
+    identical(self, old self)
+  }
+
+  claim @finds == old @finds
+
+  if not @can_add(letter, gap) { return false }
+  @bracelet = @bracelet.with_charm(letter, gap)
+  @offers = next_offers(@bracelet, @finds, @seed)
+  true
+}
+
+// No word goes without a warning, and no warning is a false alarm.
+pub proof fn forecast_comes_true(before: Game, after: Game, letter: Letter, gap: Int, find: Find) {
+  require before.bracelet.has_room_at(gap)
+  require after.bracelet == before.bracelet.with_charm(letter, gap) and after.finds == before.finds
+  claim before.forecast(letter, gap).lost.has(find)
+    == (before.kept().has(find) and not after.kept().has(find))
+  claim before.forecast(letter, gap).regained.has(find)
+    == (after.kept().has(find) and not before.kept().has(find))
+}
+
+pub fn Game.finish(edit self) {
+  if @age() == last_age { @is_finished = true }
+}

@@ -1,0 +1,78 @@
+import ./helpers { game_with }
+
+fn words_of(finds: [Find]) -> Text { finds.map(find => find.word).join(" ") }
+
+test "every first bracelet has at least five words to find" {
+  game = Game(u32(each(0..first_letters.size)))
+  expect game.age() == 0 and game.hidden().size >= 5
+}
+
+test "a word is found once, and only if it's listed and in reach" {
+  var game = game_with("stare")
+  expect game.ring("star") == :fresh
+  expect game.ring("star") == :known
+  expect game.ring("at") == :too_short
+  expect game.ring("sta") == :not_a_word
+  expect game.ring("tear") == :out_of_reach
+  expect game.finds == [Find { word: "star", age: 2 }]
+  expect game.hidden().has("rats") and not game.hidden().has("star")
+}
+
+test "a forecast lists the found words that cross the gap, and counts the new ones" {
+  game = game_with("tea", "tea tee tat")
+
+  // T E R A opens are, era, ere, err, rare, rarer, rat, rate, tar, tare, tater, tatter and teeter.
+  // It also closes "eat", which hasn't been found, and so isn't listed.
+  forecast = game.forecast('r', 1)
+  expect words_of(forecast.lost) == "tea"
+  expect forecast.opened == 13
+}
+
+test "a word isn't lost if it can go another way, or through the new charm" {
+  expect game_with("teaxtea", "tea").forecast('z', 0).lost.is_empty()
+  expect game_with("tea", "tea").forecast('t', 0).lost.is_empty()
+}
+
+test "a later charm can bring a lost word back" {
+  var game = game_with("tea", "tea tat")
+  game.offers = ['x', 't', 'z']
+  expect game.celebrate('x', 0)
+  expect words_of(game.kept()) == "tat" and words_of(game.lost()) == "tea"
+  expect game.ring("tea") == :out_of_reach
+  expect words_of(game.forecast('t', 1).regained) == "tea"
+
+  game.offers = ['x', 't', 'z']
+  expect game.celebrate('t', 1)
+  expect words_of(game.kept()) == "tea tat" and game.lost().is_empty()
+}
+
+test "in a whole childhood, each forecast counts the words that then appear" {
+  set_time_limit(120s)
+  var game = Game(u32(each(0..4)))
+  for age in 0..18 {
+    for word in game.hidden() { expect game.ring(word) == :fresh }
+    game.finish()
+    expect game.age() == age and not game.is_finished
+
+    letter = (game.offers else panic("no offers"))[age % 3]
+    opened = List.filled_by(age + 3, gap => game.forecast(letter, gap).opened)
+    most = opened.max() else 0
+    expect game.celebrate(letter, opened.find(most) else 0)
+    expect most > 0 and game.hidden().size == most
+    expect json.try_decode<Game>(json.encode(game)) == game
+  }
+
+  game.finish()
+  expect game.is_finished and game.bracelet.size() == 21
+  expect not game.celebrate('e', 0)
+}
+
+test "a saved game that breaks the rules isn't read" {
+  saved = json.encode(game_with("tea", "tea eat"))
+  damaged = each(
+    saved.replace(`"eat"`, `"tea"`),
+    saved.replace(`"serial":2`, `"serial":1`),
+    saved.replace(`"is_finished":false`, `"is_finished":true`),
+  )
+  expect json.try_decode<Game>(damaged) is none
+}
