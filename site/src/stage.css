@@ -1,0 +1,51 @@
+.stage {
+  position: relative;
+  container-type: inline-size;
+  width: min(100%, max(26rem, 100dvh - 8.5rem));
+  aspect-ratio: 1;
+  margin: auto;
+  user-select: none;
+  touch-action: manipulation;
+}
+
+.chain { display: block; width: 100%; overflow: visible; fill: none; stroke-linecap: round; }
+.links { stroke: #cfa050; stroke-width: 1.6; stroke-dasharray: 3 7; }
+.holes { stroke: #33193c; stroke-width: 0.75; stroke-dasharray: 3 7; }
+.joins { stroke: #f6dc98; stroke-width: 0.5; stroke-dasharray: 6 4; stroke-dashoffset: -3.5; }
+
+.charm {
+  position: absolute;
+  padding: 0;
+  min-height: 0;
+  border-radius: 50%;
+  background: none;
+  opacity: 1;
+  translate: -50% -50%;
+  filter: drop-shadow(0 0.7cqw 0.7cqw #0008);
+  transition: left 0.45s, top 0.45s, width 0.45s, filter 0.2s, scale 0.15s;
+  -webkit-tap-highlight-color: transparent;
+}
+
+@media (hover: hover) {
+  .charm:enabled:hover { scale: 1.07; }
+}
+
+.swing { display: block; transform-origin: 50% -5%; }
+
+.middle {
+  position: absolute;
+  inset: 27% 24%;
+  display: flex;
+  flex-direction: column;
+  align-items: center;
+  justify-content: center;
+  gap: 1.8cqw;
+  text-align: center;
+  text-wrap: balance;
+  font-size: clamp(0.8rem, 2.7cqw, 1.1rem);
+  line-height: 1.3;
+  /* Its empty corners reach the charms, and mustn't take their taps. */
+  pointer-events: none;
+}
+
+.middle :global(button) { pointer-events: auto; }

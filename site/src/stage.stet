@@ -1,0 +1,39 @@
+// Draws the bracelet. The spelling, the birthday and the medley each put their own charms on it.
+import ./bracelet { Charm }
+import ./charm_art { CharmArt, capital }
+import ./geometry { Ring }
+import ./years
+
+// The children are drawn over the chain.
+pub view Stage(ring: Ring, children: view()) {
+  <section class="stage" aria-label="Bracelet">
+    <svg class="chain" viewBox="0 0 100 100" aria-hidden="true">
+      // Three dashed circles make the open links, their holes, and the links that are seen edge on.
+      <g transform="translate(50 {50.0 - ring.drop()})">
+        <circle class="links" r={ring.radius} pathLength="720"/>
+        <circle class="holes" r={ring.radius} pathLength="720"/>
+        <circle class="joins" r={ring.radius} pathLength="720"/>
+      </g>
+    </svg>
+    children()
+  </section>
+}
+
+pub view HangingCharm(ring: Ring, place: Int, charm: Charm, ...button) {
+  middle = ring.point(F64(place))
+
+  <button
+    class="plain charm"
+    aria-label="{capital(charm.letter)} {years.keepsake(charm.serial).name}"
+    style.left="{middle.x}%"
+    style.top="{middle.y}%"
+    style.width="{ring.charm_size}%"
+    ...
+  >
+    <span class="swing"><CharmArt charm={charm}/></span>
+  </button>
+}
+
+pub view Middle(children: view()) {
+  <div class="middle">children()</div>
+}
