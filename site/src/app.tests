@@ -1,5 +1,38 @@
+import json
 import test_tabs { css, open_tab }
+import ./helpers { game_with }
+import ./page_helpers { open_game, shown, spell, type_letters }
 
 with test_tabs
 
-test "a new bracelet has three charms" { expect open_tab("/").count(css(".charm")) == 3 }
+test "a new bracelet has three charms, and a reload keeps them" {
+  tab = open_tab("/")
+  charms = shown(tab, ".charm")
+  expect tab.count(css(".charm")) == 3
+  for _ in 0..3 {
+    tab.reload()
+    expect shown(tab, ".charm") == charms
+  }
+}
+
+test "found words outlast a reload" {
+  tab = open_game(game_with("tea"))
+  spell(tab, "eat")
+  tab.reload()
+  spell(tab, "eat")
+  expect shown(tab, ".notice") == "You’ve already found EAT."
+}
+
+test "a half-spelled word is dropped if another tab changes the bracelet" {
+  tab = open_game(game_with("stare"))
+  type_letters(tab, "re")
+  tab.store(:local, "game", json.encode(game_with("top")))
+  expect shown(tab, ".charm") == "T O P" and shown(tab, ".letters") == ""
+}
+
+test "a damaged save gives way to a new bracelet" {
+  tab = open_game(game_with("stare"))
+  tab.store(:local, "game", "nonsense")
+  tab.reload()
+  expect tab.count(css(".charm")) == 3
+}

@@ -131,6 +131,18 @@ fn Bracelet.route_from(self, start: Int, word: [u8]) -> List<Int> {
   [start] + @route_from(next, rest)
 }
 
+// Returns the gaps that a route crosses, once each.
+pub fn Bracelet.gaps_along(self, route: [Int]) -> List<Int> {
+  var gaps = List<Int>()
+  for i in 1..route.size {
+    (from, to) = (route[i - 1], route[i])
+    gap = if to == @place_after(from) { from } else { to }
+    if from != to and not gaps.has(gap) { gaps.push(gap) }
+  }
+
+  gaps
+}
+
 // The search misses nothing: a word that can be tapped out in any way counts as spellable.
 pub proof fn every_route_is_found(bracelet: Bracelet, word: [u8], route: [Int]) {
   require is_route(bracelet, word, route)

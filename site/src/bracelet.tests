@@ -35,3 +35,5 @@ test "there's room for eighteen birthdays and no more" {
   expect not strung("abcdefghijklmnopqrst").has_room_at(20)
   expect not strung("abcdefghijklmnopqrstu").has_room_at(0)
 }
+
+expect strung("stare").gaps_along([1, 0, 4, 4, 0]) == [0, 4]

@@ -12,6 +12,7 @@
 .links { stroke: #cfa050; stroke-width: 1.6; stroke-dasharray: 3 7; }
 .holes { stroke: #33193c; stroke-width: 0.75; stroke-dasharray: 3 7; }
 .joins { stroke: #f6dc98; stroke-width: 0.5; stroke-dasharray: 6 4; stroke-dashoffset: -3.5; }
+.lit-link { stroke: #fff6d8; stroke-width: 0.8; filter: drop-shadow(0 0 1px #ffd36b); }
 
 .charm {
   position: absolute;
@@ -25,6 +26,9 @@
   transition: left 0.45s, top 0.45s, width 0.45s, filter 0.2s, scale 0.15s;
   -webkit-tap-highlight-color: transparent;
 }
+
+.charm-lit { filter: drop-shadow(0 0 2cqw #ffdf8e) brightness(1.08); scale: 1.1; z-index: 1; }
+.charm-dim { filter: brightness(0.62) saturate(0.6); }
 
 @media (hover: hover) {
   .charm:enabled:hover { scale: 1.07; }

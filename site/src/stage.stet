@@ -4,8 +4,10 @@ import ./charm_art { CharmArt, capital }
 import ./geometry { Ring }
 import ./years
 
+pub type Look = plain | lit | dim
+
 // The children are drawn over the chain.
-pub view Stage(ring: Ring, children: view()) {
+pub view Stage(ring: Ring, lit_gaps: [Int], children: view()) {
   <section class="stage" aria-label="Bracelet">
     <svg class="chain" viewBox="0 0 100 100" aria-hidden="true">
       // Three dashed circles make the open links, their holes, and the links that are seen edge on.
@@ -14,16 +16,17 @@ pub view Stage(ring: Ring, children: view()) {
         <circle class="holes" r={ring.radius} pathLength="720"/>
         <circle class="joins" r={ring.radius} pathLength="720"/>
       </g>
+      for gap in lit_gaps { <path class="lit-link" d={ring.link(gap)}/> }
     </svg>
     children()
   </section>
 }
 
-pub view HangingCharm(ring: Ring, place: Int, charm: Charm, ...button) {
+pub view HangingCharm(ring: Ring, place: Int, charm: Charm, look: Look, ...button) {
   middle = ring.point(F64(place))
 
   <button
-    class="plain charm"
+    class="plain charm charm-{look.name}"
     aria-label="{capital(charm.letter)} {years.keepsake(charm.serial).name}"
     style.left="{middle.x}%"
     style.top="{middle.y}%"

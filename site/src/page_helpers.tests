@@ -1,0 +1,22 @@
+import json
+import test_tabs { BrowserTab, css, open_blank_tab }
+import ./game { Game }
+
+pub fn open_game(saved: Game) -> BrowserTab {
+  tab = open_blank_tab()
+  tab.store(:local, "game", json.encode(saved))
+  tab.visit("/")
+  tab
+}
+
+pub fn type_letters(tab: BrowserTab, letters: Str) {
+  for letter in letters.chars { tab.press("{letter}") }
+}
+
+pub fn spell(tab: BrowserTab, word: Str) {
+  type_letters(tab, word)
+  tab.press("enter")
+}
+
+// Returns the text of everything that matches, with spaces between.
+pub fn shown(tab: BrowserTab, selector: Str) -> Text { tab.texts(css(selector)).join(" ") }

@@ -1,0 +1,85 @@
+// The game in progress, which is saved, and the word that's being spelled, which isn't.
+import storage
+import ./charm_art { capital }
+import ./game { Game, Verdict }
+import ./trail { Step, Trail }
+
+var first_game = random_game()
+live saved = storage.slot("game", @first_game, on.outside_change: clear())
+
+pub live current = @saved.value
+pub live kept = @current.kept()
+pub live lost = @current.lost()
+pub live hidden = @current.hidden()
+
+var begun: Trail? = none
+pub live taps = @begun else Trail(@current.bracelet)
+
+// This says what came of the latest tap or word.
+pub var notice = ""
+
+// This word stays on show until the next one is begun.
+pub var last_rung = ""
+
+fn random_game() -> Game { Game(u32(Random.below(1_000_000_000))) }
+
+// Without this, a reload before the first word would bring different charms.
+task keep_first_game {
+  if @saved.found is none { @saved.set(@first_game) }
+}
+
+pub fn clear() {
+  @begun = none
+  @notice = ""
+  @last_rung = ""
+}
+
+pub fn tap(place: Int) {
+  var longer = copy @taps
+  step = longer.tap(place)
+  follow(longer, step, @current.bracelet.charms[place].letter)
+}
+
+pub fn type_letter(letter: u8) {
+  var longer = copy @taps
+  step = longer.type_letter(letter)
+  follow(longer, step, letter)
+}
+
+fn follow(longer: Trail, step: Step, letter: u8) {
+  @begun = longer
+  @last_rung = ""
+  @notice = match step {
+    :taken => ""
+    :too_far => "That {capital(letter)} is too far. Step to a neighbor."
+    :no_such_charm => "There’s no {capital(letter)} on your bracelet."
+    :too_long => "No word in the list is longer than this."
+  }
+}
+
+pub fn step_back() {
+  var shorter = @taps
+  shorter.step_back()
+  clear()
+  @begun = shorter
+}
+
+pub fn ring() {
+  word = @taps.word()
+  if word.is_empty() { return }
+
+  verdict = @saved.change(it => it.ring(word))
+  if verdict != :too_short { clear() }
+  if verdict is :fresh | :known { @last_rung = word }
+  @notice = describe(verdict, word.upper_ascii())
+}
+
+fn describe(verdict: Verdict, word: Str) -> Text {
+  match verdict {
+    :fresh => "{word} is a new word!"
+    :known => "You’ve already found {word}."
+    :too_short => "A word needs at least three letters."
+    :not_a_word => "{word} isn’t in the word list."
+    :out_of_reach => "The bracelet can’t spell {word}."
+  }
+}

@@ -1,0 +1,109 @@
+// The bracelet between birthdays, when its charms spell words.
+import icons { Icon }
+import ./geometry { Ring }
+import ./play
+import ./stage { HangingCharm, Middle, Stage }
+
+pub view SpellingStage() {
+  ring = Ring(play.current.bracelet.size())
+
+  <Stage ring={ring} lit_gaps={play.current.bracelet.gaps_along(play.taps.places)}>
+    for place, charm in play.current.bracelet.charms {
+      <HangingCharm
+        ring={ring}
+        place={place}
+        charm={charm}
+        look={
+          if play.taps.places.last() == place {
+            :lit
+          } else if play.taps.can_reach(place) {
+            :plain
+          } else {
+            :dim
+          }
+        }
+        on.click={play.tap(place)}
+        on.keydown.enter={ring_if_begun(event)}
+      />
+    }
+    <Middle>
+      <Word/>
+      <p class="notice" role="status">{play.notice}</p>
+      <Controls/>
+    </Middle>
+  </Stage>
+}
+
+view Word() {
+  word = play.taps.word()
+
+  <div class="word">
+    if not word.is_empty() {
+      <p class="letters">{word.upper_ascii()}</p>
+    } else if not play.last_rung.is_empty() {
+      <p class="rung">{play.last_rung.upper_ascii()}</p>
+    } else {
+      <p class="prompt">"Tap neighboring charms, or type, to spell a word."</p>
+    }
+  </div>
+}
+
+view Controls() {
+  is_empty = play.taps.places.is_empty()
+
+  <div
+    id="controls"
+    class="controls"
+    tabindex="-1"
+    on.keydown.enter={if event.target_is_self { play.ring() }}
+  >
+    <button
+      class="ghost icon"
+      aria-label="Take back a letter"
+      disabled={is_empty}
+      on.click={play.step_back()}
+    >
+      <Icon name={icons.delete}/>
+    </button>
+    <button class="primary" disabled={is_empty} on.click={play.ring()}>
+      <Icon name={icons.bell}/>"Ring it"
+    </button>
+    <button
+      class="ghost icon"
+      aria-label="Clear the letters"
+      disabled={is_empty}
+      on.click={play.clear()}
+    >
+      <Icon name={icons.x}/>
+    </button>
+  </div>
+}
+
+// A charm has the focus once it's been clicked, and Enter would otherwise tap it again.
+fn ring_if_begun(event: KeyEvent) {
+  if play.taps.places.is_empty() { return }
+  event.prevent_default()
+  play.ring()
+}
+
+pub fn press(event: KeyEvent) {
+  if event.ctrl or event.meta or event.alt { return }
+
+  key = event.key.lower_ascii()
+  if key.size == 1 and key[0] is 'a'..='z' {
+    play.type_letter(key[0])
+
+    // Enter should ring this word, and not press whichever button was used last.
+    Window.focus("controls")
+  } else if key == "backspace" {
+    play.step_back()
+  } else if key == "escape" {
+    play.clear()
+  } else if key == "enter" and event.target_is_self {
+    play.ring()
+  } else {
+    return
+  }
+
+  event.prevent_default()
+}

@@ -1,0 +1,63 @@
+import test_tabs { css }
+import ./helpers { game_with }
+import ./page_helpers { open_game, shown, spell, type_letters }
+
+with test_tabs
+
+test "tapping neighbors spells a word, which is only new once" {
+  tab = open_game(game_with("stare"))
+  expect tab.is_disabled("Ring it")
+  for charm in ["S sun", "E cloud", "E cloud"] { tab.click(charm) }
+  expect shown(tab, ".letters") == "SEE"
+  tab.click("Ring it")
+  expect shown(tab, ".notice") == "SEE is a new word!"
+  spell(tab, "see")
+  expect shown(tab, ".notice") == "You’ve already found SEE."
+}
+
+test "charms that are out of reach are dimmed, and refused" {
+  tab = open_game(game_with("stare"))
+  tab.click("S sun")
+  expect shown(tab, ".charm-lit") == "S" and shown(tab, ".charm-dim") == "A R"
+  tab.click("A star")
+  expect shown(tab, ".notice") == "That A is too far. Step to a neighbor."
+  tab.press("z")
+  expect shown(tab, ".notice") == "There’s no Z on your bracelet."
+  expect shown(tab, ".letters") == "S"
+}
+
+test "the chain lights up where the word has been" {
+  tab = open_game(game_with("stare"))
+  type_letters(tab, "sees")
+  expect tab.attribute(css(".lit-link"), "d") == Ring(5).link(4)
+}
+
+test "a short word can be finished, and one that isn't listed is cleared" {
+  tab = open_game(game_with("stare"))
+  spell(tab, "st")
+  expect shown(tab, ".notice") == "A word needs at least three letters."
+  spell(tab, "a")
+  expect shown(tab, ".notice") == "STA isn’t in the word list."
+  expect shown(tab, ".letters") == ""
+}
+
+test "letters can be taken back or cleared, by button or by key" {
+  tab = open_game(game_with("stare"))
+  type_letters(tab, "star")
+  tab.press("backspace")
+  tab.click("Take back a letter")
+  expect shown(tab, ".letters") == "ST"
+  tab.click("Clear the letters")
+  type_letters(tab, "ra")
+  tab.press("ctrl+r")
+  expect shown(tab, ".letters") == "RA"
+  tab.press("escape")
+  expect shown(tab, ".letters") == ""
+}
+
+test "Enter rings the word, and doesn't tap the last charm again" {
+  tab = open_game(game_with("tea"))
+  for charm in ["T sun", "E heart", "A star"] { tab.click(charm) }
+  tab.press("enter")
+  expect shown(tab, ".rung") == "TEA"
+}
