@@ -1,0 +1,77 @@
+// Turns charms into chimes, words into tunes, and a childhood into a medley.
+import ./bracelet { Bracelet, Serial }
+import ./game { Game }
+
+// The music is a lullaby in six-eight time, and a beat here is an eighth note.
+pub const beat_length = 180ms
+const beats_per_bar = 6
+
+pub type Voice = music_box | bell | harp | knock
+
+// The pitch is a MIDI note number, in which middle C is 60.
+pub data Chime { pitch: Int, voice: Voice }
+
+pub const refusal = Chime { pitch: 50, voice: :knock }
+
+// These are all in C major pentatonic, so charms sound well together in any order.
+const pitches = [72, 76, 79, 81, 74, 84, 67, 69, 86, 64, 88]
+
+pub fn chime_of(serial: Serial) -> Chime {
+  voice: Voice = if serial < pitches.size { :music_box } else { :bell }
+  Chime { pitch: pitches[serial % pitches.size], voice }
+}
+
+pub proof fn each_charm_has_its_own_chime(one: Serial, other: Serial) {
+  claim one == other or chime_of(one) != chime_of(other)
+}
+
+// This tells the page which letter of which word is sounding, and on which charm.
+pub data Cue { word: Text, index: Int, serial: Serial }
+
+// The accompaniment's notes have no cue.
+pub data Note { beat: Int, chime: Chime, cue: Cue? = none }
+
+// Each rhythm starts with its bar and ends on a strong beat.
+table rhythm(letters: Int) -> List<Int> {
+  3    => [0, 2, 3]
+  5    => [0, 2, 3, 5, 6]
+  6    => [0, 2, 3, 4, 5, 6]
+  8    => [0, 2, 3, 5, 6, 7, 8, 9]
+  9    => [0, 2, 3, 4, 5, 6, 7, 8, 9]
+  else => List.filled_by(letters, beat => beat)
+}
+
+// A word that the bracelet can't spell has no notes.
+pub fn tune(bracelet: Bracelet, word: Str, start: Int = 0) -> List<Note> {
+  route = bracelet.route(word) else return []
+  beats = rhythm(route.size)
+  List.filled_by(route.size, index => {
+    serial = bracelet.charms[route[index]].serial
+    Note { beat: start + beats[index], chime: chime_of(serial), cue: Cue { word, index, serial } }
+  })
+}
+
+// The words that are kept play in the order that they were found, over a harp.
+pub fn medley(game: Game) -> List<Note> {
+  var notes = List<Note>(), bars = 2
+  for find in game.kept() {
+    notes.append(tune(game.bracelet, find.word, start: bars * beats_per_bar))
+    if notes.last() is some(last) { bars = last.beat / beats_per_bar + 1 }
+  }
+
+  for bar in 0..bars { notes.append(accompaniment(bar)) }
+  for i, pitch in closing_chord { notes.push(plucked(bars * beats_per_bar + i, pitch)) }
+  notes.sorted_by(note => note.beat)
+}
+
+// C, A minor, F and G last two bars each. The G has no third, which would clash with a charm's C.
+const chords = [[48, 55, 64, 55], [45, 52, 60, 52], [41, 53, 57, 60], [43, 50, 55, 62]]
+const closing_chord = [48, 55, 60, 64, 67, 72, 84]
+
+fn accompaniment(bar: Int) -> List<Note> {
+  chord = chords[bar / 2 % chords.size]
+  (start, first) = (bar * beats_per_bar, bar % 2 * 2)
+  [plucked(start, chord[first]), plucked(start + beats_per_bar / 2, chord[first + 1])]
+}
+
+fn plucked(beat: Int, pitch: Int) -> Note { Note { beat, chime: Chime { pitch, voice: :harp } } }
