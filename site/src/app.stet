@@ -1,10 +1,14 @@
 import ./charm_art { Paints }
+import ./masthead { Masthead }
+import ./speaker { Speaker, WebSpeaker }
 import ./spelling { SpellingStage }
+
+with Speaker = WebSpeaker {}
 
 view Page() {
   <div class="page dark" on.keydown={spelling.press(event)}>
     <Paints/>
-    <header class="masthead"><h1>"One Charm " <em>"Every Birthday"</em></h1></header>
+    <Masthead/>
     <main>
       <SpellingStage/>
     </main>

@@ -3,6 +3,7 @@ import test_tabs { css, open_tab }
 import ./helpers { game_with }
 import ./page_helpers { open_game, shown, spell, type_letters }
 
+// These tests use the real speaker, so any that make a sound run in Chromium.
 with test_tabs
 
 test "a new bracelet has three charms, and a reload keeps them" {

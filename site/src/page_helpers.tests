@@ -1,6 +1,8 @@
 import json
 import test_tabs { BrowserTab, css, open_blank_tab }
 import ./game { Game }
+import ./music { Note }
+import ./speaker { Speaker }
 
 pub fn open_game(saved: Game) -> BrowserTab {
   tab = open_blank_tab()
@@ -20,3 +22,17 @@ pub fn spell(tab: BrowserTab, word: Str) {
 
 // Returns the text of everything that matches, with spaces between.
 pub fn shown(tab: BrowserTab, selector: Str) -> Text { tab.texts(css(selector)).join(" ") }
+
+pub data SilentSpeaker {}
+
+pub SilentSpeaker is Speaker {
+  fn play(self, _notes: [Note]) {}
+  fn hush(self) {}
+  fn set_muted(self, _is_muted: Bool) {}
+}
+
+// Returns the pitches that the page last played, without the accompaniment.
+pub fn last_pitches() -> List<Int> {
+  call = Speaker.play.calls.last() else return []
+  call.args.notes.filter(note => note.chime.voice != :harp).map(note => note.chime.pitch)
+}

@@ -1,7 +1,9 @@
 // The game in progress, which is saved, and the word that's being spelled, which isn't.
 import storage
 import ./charm_art { capital }
+import ./chimes
 import ./game { Game, Verdict }
+import ./music
 import ./trail { Step, Trail }
 
 var first_game = random_game()
@@ -47,6 +49,12 @@ pub fn type_letter(letter: u8) {
 }
 
 fn follow(longer: Trail, step: Step, letter: u8) {
+  if step == :taken and longer.places.last() is some(place) {
+    chimes.strike(longer.bracelet.charms[place].serial)
+  } else {
+    chimes.refuse()
+  }
+
   @begun = longer
   @last_rung = ""
   @notice = match step {
@@ -70,8 +78,14 @@ pub fn ring() {
 
   verdict = @saved.change(it => it.ring(word))
   if verdict != :too_short { clear() }
-  if verdict is :fresh | :known { @last_rung = word }
+  if verdict is :fresh | :known { play_word(word) } else { chimes.refuse() }
   @notice = describe(verdict, word.upper_ascii())
+}
+
+pub fn play_word(word: Str) {
+  clear()
+  @last_rung = word
+  chimes.perform(music.tune(@current.bracelet, word))
 }
 
 fn describe(verdict: Verdict, word: Str) -> Text {

@@ -1,8 +1,9 @@
 import test_tabs { css }
 import ./helpers { game_with }
-import ./page_helpers { open_game, shown, spell, type_letters }
+import ./page_helpers { SilentSpeaker, open_game, shown, spell, type_letters }
+import ./speaker { Speaker }
 
-with test_tabs
+with test_tabs, Speaker = SilentSpeaker {}
 
 test "tapping neighbors spells a word, which is only new once" {
   tab = open_game(game_with("stare"))

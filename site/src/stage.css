@@ -34,7 +34,14 @@
   .charm:enabled:hover { scale: 1.07; }
 }
 
-.swing { display: block; transform-origin: 50% -5%; }
+.swing { display: block; transform-origin: 50% -5%; animation: swing 1.4s ease-in-out; }
+
+@keyframes swing {
+  10% { rotate: 13deg; }
+  32% { rotate: -9deg; }
+  55% { rotate: 5deg; }
+  78% { rotate: -2deg; }
+}
 
 .middle {
   position: absolute;

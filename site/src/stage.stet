@@ -1,6 +1,7 @@
 // Draws the bracelet. The spelling, the birthday and the medley each put their own charms on it.
 import ./bracelet { Charm }
 import ./charm_art { CharmArt, capital }
+import ./chimes
 import ./geometry { Ring }
 import ./years
 
@@ -24,16 +25,17 @@ pub view Stage(ring: Ring, lit_gaps: [Int], children: view()) {
 
 pub view HangingCharm(ring: Ring, place: Int, charm: Charm, look: Look, ...button) {
   middle = ring.point(F64(place))
+  shown: Look = if chimes.cue?.serial == charm.serial { :lit } else { look }
 
   <button
-    class="plain charm charm-{look.name}"
+    class="plain charm charm-{shown.name}"
     aria-label="{capital(charm.letter)} {years.keepsake(charm.serial).name}"
     style.left="{middle.x}%"
     style.top="{middle.y}%"
     style.width="{ring.charm_size}%"
     ...
   >
-    <span class="swing"><CharmArt charm={charm}/></span>
+    <span class="swing" key={chimes.strikes[charm.serial]}><CharmArt charm={charm}/></span>
   </button>
 }
 

@@ -1,0 +1,62 @@
+// Rings the charms, and keeps what the page shows in time with what's heard.
+import storage
+import ./bracelet { Serial, most_charms }
+import ./music { Chime, Cue, Note }
+import ./speaker { Speaker }
+
+live muted = storage.slot("muted", false, on.outside_change: apply_mute())
+pub live is_muted = @muted.value
+
+// This is the letter of a tune that's sounding.
+pub var cue: Cue? = none
+
+// Each charm swings whenever its count goes up.
+pub var strikes = List.filled(most_charms, 0)
+
+pub fn toggle_mute() {
+  @muted.set(not @is_muted)
+  apply_mute()
+}
+
+fn apply_mute() { Speaker.set_muted(@is_muted) }
+
+pub fn strike(serial: Serial) {
+  sound(music.chime_of(serial))
+  @strikes[serial] += 1
+}
+
+pub fn refuse() { sound(music.refusal) }
+
+fn sound(chime: Chime) {
+  stop()
+  apply_mute()
+  Speaker.play([Note { beat: 0, chime }])
+}
+
+pub fn stop() {
+  perform.stop()
+  Speaker.hush()
+  @cue = none
+}
+
+pub action perform(notes: List<Note>) {
+  restart if running
+
+  @cue = none
+  Speaker.hush()
+  apply_mute()
+  Speaker.play(notes)
+
+  // Each wait is measured from the start, so that late timers don't add up.
+  start = Clock.monotonic()
+  for note in notes {
+    await sleep(music.beat_length * note.beat - (Clock.monotonic() - start))
+    if note.cue is some(next) {
+      @cue = next
+      @strikes[next.serial] += 1
+    }
+  }
+
+  await sleep(music.beat_length * 3)
+  @cue = none
+}

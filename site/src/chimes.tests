@@ -1,0 +1,48 @@
+import test_tabs { wait }
+import ./helpers { game_with }
+import ./page_helpers { SilentSpeaker, last_pitches, open_game, shown, spell }
+
+with test_tabs, Speaker = SilentSpeaker {}
+
+test "each charm rings when it's tapped or typed, and a refused one knocks" {
+  tab = open_game(game_with("stare"))
+  tab.click("S sun")
+  expect last_pitches() == [72]
+  tab.press("t")
+  expect last_pitches() == [76]
+  tab.click("R balloon")
+  expect last_pitches() == [50]
+}
+
+test "a word rings as a tune, and its charms light up in turn" {
+  tab = open_game(game_with("tea"))
+  spell(tab, "ate")
+  expect last_pitches() == [79, 72, 76]
+  wait(100ms)
+  expect shown(tab, ".charm-lit") == "A"
+  wait(350ms)
+  expect shown(tab, ".charm-lit") == "T"
+  wait(200ms)
+  expect shown(tab, ".charm-lit") == "E"
+  wait(1s)
+  expect shown(tab, ".charm-lit") == ""
+}
+
+test "starting the next word cuts the tune short" {
+  tab = open_game(game_with("tea"))
+  spell(tab, "ate")
+  hushes = Speaker.hush.calls.size
+  tab.click("E heart")
+  wait(450ms)
+  expect shown(tab, ".charm-lit") == "E" and Speaker.hush.calls.size == hushes + 1
+}
+
+test "muting outlasts a reload" {
+  tab = open_game(game_with("tea"))
+  tab.click("Turn the sound off")
+  tab.reload()
+  tab.click("T sun")
+  expect Speaker.set_muted.calls.map(call => call.args.is_muted) == [true, true]
+  tab.click("Turn the sound on")
+  expect Speaker.set_muted.calls[2].args.is_muted == false
+}
