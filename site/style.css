@@ -1,4 +1,5 @@
 @import "stet/look";
+@import "./paper.css";
 
 @palette { color: #e9c36f }
 
@@ -31,18 +32,22 @@
   background: radial-gradient(ellipse 70% 80% at 35% 52%, #4f2554, #2b1535 60%, var(--background));
 }
 
+h1, h2, h3, p { margin: 0; }
 h1, h2 { font-family: var(--font-heading); font-weight: 400; letter-spacing: 0; }
-h1 { font-size: clamp(1.2rem, 2.4vw, 1.7rem); }
-h1 em { color: var(--gold); }
 
-.masthead, main { max-width: 82rem; margin-inline: auto; }
-
-.masthead {
-  display: flex;
-  flex-wrap: wrap;
+main {
+  display: grid;
+  grid-template-columns: minmax(0, 1fr) clamp(21rem, 33vw, 27rem);
   align-items: center;
-  justify-content: space-between;
-  gap: 0.5rem 0;
-  min-height: 3.25rem;
-  margin-bottom: 1.5rem;
+  gap: 1.25rem 2.5rem;
+  max-width: 80rem;
+  margin-inline: auto;
+}
+
+@media (max-width: 52rem) {
+  main { grid-template-columns: minmax(0, 1fr); }
+}
+
+@media (prefers-reduced-motion: reduce) {
+  *, ::before { animation: none !important; transition: none !important; }
 }

@@ -1,4 +1,5 @@
 import ./charm_art { Paints }
+import ./diary { Diary }
 import ./masthead { Masthead }
 import ./speaker { Speaker, WebSpeaker }
 import ./spelling { SpellingStage }
@@ -11,6 +12,7 @@ view Page() {
     <Masthead/>
     <main>
       <SpellingStage/>
+      <Diary/>
     </main>
   </div>
 }

@@ -7,9 +7,9 @@ pub data Point { x: F64, y: F64 }
 pub data Ring { count: Int, radius: F64, charm_size: F64 }
 
 pub fn Ring.new(count: Int) -> Ring {
-  radius = min(31.0 + F64(count) * 0.7, 42.0)
+  radius = min(36.0 + F64(count) * 0.4, 42.0)
   spacing = tau * radius / F64(count)
-  Ring { count, radius, charm_size: min(23.0 - F64(count) * 0.58, spacing * 0.83) }
+  Ring { count, radius, charm_size: min(21.5 - F64(count) * 0.5, spacing * 0.83) }
 }
 
 // Places run clockwise from the top, and one that isn't whole is between two charms.

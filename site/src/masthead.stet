@@ -1,9 +1,12 @@
 import icons { Icon }
+import ./bracelet { last_age }
 import ./chimes
+import ./play
 
 pub view Masthead() {
   <header class="masthead">
     <h1>"One Charm " <em>"Every Birthday"</em></h1>
+    <Candles age={play.current.age()}/>
     <div class="tools">
       <button
         class="ghost icon"
@@ -14,4 +17,10 @@ pub view Masthead() {
       </button>
     </div>
   </header>
+}
+
+view Candles(age: Int) {
+  <div class="candles" role="img" aria-label="{age} of {last_age} birthdays">
+    for year in 1..=last_age { <span class="candle" class.burning={year <= age}></span> }
+  </div>
 }

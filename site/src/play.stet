@@ -3,7 +3,7 @@ import storage
 import ./charm_art { capital }
 import ./chimes
 import ./game { Game, Verdict }
-import ./music
+import ./music { Note }
 import ./trail { Step, Trail }
 
 var first_game = random_game()
@@ -22,6 +22,9 @@ pub var notice = ""
 
 // This word stays on show until the next one is begun.
 pub var last_rung = ""
+
+// This counts the letters that have been uncovered in each hidden word.
+pub var hints = Map<Text, Int>()
 
 fn random_game() -> Game { Game(u32(Random.below(1_000_000_000))) }
 
@@ -86,6 +89,13 @@ pub fn play_word(word: Str) {
   clear()
   @last_rung = word
   chimes.perform(music.tune(@current.bracelet, word))
+}
+
+// The last letter is never shown, but the tune gives it away to a good ear.
+pub fn hint(word: Str) {
+  @hints[word] = min((@hints.get(word) else 0) + 1, word.size - 1)
+  clear()
+  chimes.perform(music.tune(@current.bracelet, word).map(note => Note { ..note, cue: none }))
 }
 
 fn describe(verdict: Verdict, word: Str) -> Text {

@@ -1,0 +1,77 @@
+// The page beside the bracelet, which lists the words that are hiding, kept and lost.
+import ./chimes
+import ./play
+import ./word_list { WordList }
+import ./years
+
+pub view Diary() {
+  age = play.current.age()
+
+  <aside class="paper" aria-label="Diary">
+    <header>
+      <h2>{years.name(age)}</h2>
+      <p>{years.story(age)}</p>
+    </header>
+    <div class="sheet">
+      <HiddenWords/>
+      <KeptWords/>
+      <LostWords/>
+    </div>
+  </aside>
+}
+
+view HiddenWords() {
+  <WordList
+    class="hiding"
+    title="Still hiding"
+    count={play.hidden.size}
+    when_empty="You’ve found every word that these charms can spell."
+  >
+    for word in play.hidden.sorted_by(word => word.size) { <li><Blank word={word}/></li> }
+  </WordList>
+  if not play.hidden.is_empty() {
+    <p class="aside">"Stuck? Tap a blank to uncover a letter."</p>
+  }
+}
+
+view Blank(word: Str) {
+  known = word.first_bytes(play.hints.get(word) else 0).upper_ascii()
+  start = if known.is_empty() { "" } else { " that starts with {known}" }
+
+  <button
+    class="plain tag"
+    aria-label="Hint for a word of {word.size} letters{start}"
+    on.click={play.hint(word)}
+  >
+    {known + "•".repeat(word.size - known.size)}
+  </button>
+}
+
+view KeptWords() {
+  <WordList
+    class="kept"
+    title="On the bracelet"
+    count={play.kept.size}
+    when_empty="Words that you find go here. Those that last until eighteen become your medley."
+  >
+    for find in play.kept.reversed() {
+      <li>
+        <button
+          class="plain tag"
+          class.sounding={chimes.cue?.word == find.word}
+          on.click={play.play_word(find.word)}
+        >
+          {find.word.upper_ascii()}
+        </button>
+      </li>
+    }
+  </WordList>
+}
+
+pub view LostWords() {
+  if play.lost.is_empty() { return }
+
+  <WordList class="lost" title="Lost along the way" count={play.lost.size}>
+    for find in play.lost { <li class="tag"><s>{find.word.upper_ascii()}</s></li> }
+  </WordList>
+}
