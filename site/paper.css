@@ -30,6 +30,9 @@
 .sheet > section:not(:first-child) { margin-top: 1.1rem; }
 .count { margin-left: 0.2rem; font-weight: 400; color: var(--muted-foreground); }
 .aside { margin-top: 0.4rem; font-size: 0.85rem; color: var(--muted-foreground); }
+.prose { display: grid; gap: 0.8rem; font: 1.1rem / 1.45 var(--font-heading); }
+.opens { color: #1b6b48; white-space: nowrap; }
+.loses { color: #963046; white-space: nowrap; }
 .words { display: flex; flex-wrap: wrap; gap: 0.35rem; margin: 0; padding: 0; list-style: none; }
 .words li { margin: 0; }
 

@@ -1,5 +1,8 @@
 // The page beside the bracelet, which lists the words that are hiding, kept and lost.
+import icons { Icon }
+import ./bracelet { last_age }
 import ./chimes
+import ./party
 import ./play
 import ./word_list { WordList }
 import ./years
@@ -17,6 +20,13 @@ pub view Diary() {
       <KeptWords/>
       <LostWords/>
     </div>
+    <footer>
+      if age < last_age {
+        <button class="primary" on.click={party.begin()}>
+          <Icon name={icons.cake}/>"Turn {years.name(age + 1).lower_ascii()}"
+        </button>
+      }
+    </footer>
   </aside>
 }
 

@@ -29,6 +29,27 @@ pub fn Ring.link(self, gap: Int) -> Text {
   "M{from.x} {from.y - @drop()}A{@radius} {@radius} 0 0 1 {to.x} {to.y - @drop()}"
 }
 
+pub fn Ring.is_crowded(self) -> Bool { @count > 5 }
+
+// A gap's marker sits on the chain while there's room, and later points at it from inside the loop.
+pub fn Ring.marker(self, place: F64) -> Point {
+  if @is_crowded() { return @point(place, inset: @radius - 31.5) }
+
+  middle = @point(place)
+  Point { ..middle, y: middle.y - @drop() }
+}
+
+// A charm that's being tried fills its gap, and moves the later gaps on by one place.
+pub fn gap_place(gap: Int, filled: Int?) -> F64 {
+  match filled {
+    some(other) if other == gap => F64(gap) + 1.0
+    some(other) if other < gap => F64(gap) + 1.5
+    else => F64(gap) + 0.5
+  }
+}
+
+expect [0, 1, 2].map(gap => gap_place(gap, 1)) == [0.5, 2.0, 3.5]
+
 test "at every age, the charms are on the stage and clear of each other" {
   ring = Ring(each(3..=21))
   (first, second) = (ring.point(0.0), ring.point(1.0))

@@ -51,6 +51,12 @@ pub fn tune(bracelet: Bracelet, word: Str, start: Int = 0) -> List<Note> {
   })
 }
 
+// This is the last line of "Happy Birthday to You".
+pub fn birthday_song() -> List<Note> {
+  melody = [(0, 77), (1, 77), (2, 76), (4, 72), (6, 74), (8, 72)]
+  melody.map(((beat, pitch)) => plucked(beat, pitch)) + [plucked(8, 48)]
+}
+
 // The words that are kept play in the order that they were found, over a harp.
 pub fn medley(game: Game) -> List<Note> {
   var notes = List<Note>(), bars = 2

@@ -1,5 +1,6 @@
 // The game in progress, which is saved, and the word that's being spelled, which isn't.
 import storage
+import ./bracelet { Letter }
 import ./charm_art { capital }
 import ./chimes
 import ./game { Game, Verdict }
@@ -96,6 +97,14 @@ pub fn hint(word: Str) {
   @hints[word] = min((@hints.get(word) else 0) + 1, word.size - 1)
   clear()
   chimes.perform(music.tune(@current.bracelet, word).map(note => Note { ..note, cue: none }))
+}
+
+pub fn add_charm(letter: Letter, gap: Int) {
+  // The warning was about this bracelet, and another tab may have just saved a different one.
+  seen = copy @current.bracelet
+  is_added = @saved.change(it => it.bracelet == seen and it.celebrate(letter, gap))
+  clear()
+  if is_added { chimes.perform(music.birthday_song()) }
 }
 
 fn describe(verdict: Verdict, word: Str) -> Text {

@@ -4,6 +4,7 @@
   width: min(100%, max(26rem, 100dvh - 8.5rem));
   aspect-ratio: 1;
   margin: auto;
+  outline: none;
   user-select: none;
   touch-action: manipulation;
 }

@@ -36,3 +36,10 @@ const names: List<Text> = [
 ]
 
 pub fn name(age: Age) -> Str { names[age] }
+
+pub table ordinal(birthday: Int) -> Text {
+  1    => "1st"
+  2    => "2nd"
+  3    => "3rd"
+  else => "{birthday}th"
+}

@@ -1,0 +1,106 @@
+import json
+import test_tabs { BrowserTab, css, open_tab }
+import ./game { Game }
+import ./helpers { game_with }
+import ./page_helpers { SilentSpeaker, open_game, shown, spell, type_letters }
+import ./speaker { Speaker }
+
+with test_tabs, Speaker = SilentSpeaker {}
+
+// Only a saved game can be given offers of the test's own choosing.
+fn offering(letters: Str, saved: Game) -> Game {
+  drawn = json.encode(saved.offers)
+  chosen = json.encode(letters.bytes.map(letter => bracelet.Letter(letter)))
+  json.decode<Game>(json.encode(saved).replace(drawn, chosen))
+}
+
+fn try_charm(tab: BrowserTab, offer: Int, gap: Int) {
+  tab.click(css(".offer:nth-child({offer + 1})"))
+  tab.click(css("[data-gap='{gap}']"))
+}
+
+fn open_birthday() -> BrowserTab {
+  tab = open_game(offering("rqz", game_with("tea", "tea tee tat ate")))
+  tab.click("Turn one")
+  tab
+}
+
+test "each gap shows what the chosen charm would open and lose there" {
+  tab = open_birthday()
+  expect shown(tab, ".offer text") == "R Q Z" and tab.count(css(".gap")) == 0
+  expect shown(tab, ".offer b") == "+13 +0 +0"
+  tab.click("Choose R, which opens up to 13 words")
+  expect tab.is_disabled("Add the charm")
+
+  // T R E A opens ere, err, treat and tree. T E A R opens art, ear and tear.
+  expect shown(tab, ".gain") == "+4 +13 +3"
+  expect shown(tab, ".loss") == "−3 −1 −2"
+}
+
+test "the words that are listed as lost are the ones that then go" {
+  (gap, between, lost, kept, charms) = each(
+    (0, "T and E", "TEA TEE ATE", "TAT", "T R E A"),
+    (1, "E and A", "TEA", "ATE TAT TEE", "T E R A"),
+    (2, "A and T", "TAT ATE", "TEE TEA", "T E A R"),
+  )
+  tab = open_birthday()
+  try_charm(tab, 1, 0)
+  try_charm(tab, 0, gap)
+  expect tab.is_visible("R would come between {between}.")
+  expect shown(tab, ".lost li") == lost and shown(tab, ".charm") == charms
+  tab.click("Add the charm")
+  expect shown(tab, "h2") == "One" and shown(tab, ".charm") == charms
+  expect shown(tab, ".lost li") == lost and shown(tab, ".kept li") == kept
+}
+
+test "changing the charm keeps the gap, and updates the forecast" {
+  tab = open_birthday()
+  try_charm(tab, 1, 1)
+  expect shown(tab, "h3") == "You would lose 1 New words to find 0"
+  tab.click(css(".offer:first-child"))
+  expect shown(tab, "h3") == "You would lose 1 New words to find 13"
+}
+
+test "a word that would come back is listed, and isn't listed as lost again" {
+  var parted = offering("xyz", game_with("tea", "tea tat"))
+  expect parted.celebrate('x', 0)
+  tab = open_game(offering("tyz", parted))
+  tab.click("Turn two")
+  try_charm(tab, 0, 1)
+  expect shown(tab, ".kept li") == "TEA" and shown(tab, ".lost li") == ""
+}
+
+test "a birthday that's put off changes nothing, and brings the same offers" {
+  tab = open_birthday()
+  try_charm(tab, 0, 0)
+  match each(0..3) {
+    0 => tab.click("Not yet")
+    1 => tab.press("escape")
+    else => tab.reload()
+  }
+
+  spell(tab, "eat")
+  expect shown(tab, ".charm") == "T E A" and tab.count(css(".kept li")) == 5
+  tab.click("Turn one")
+  expect shown(tab, ".offer text") == "R Q Z" and tab.is_disabled("Add the charm")
+}
+
+test "no letters carry over a birthday" {
+  tab = open_game(game_with("tea"))
+  type_letters(tab, "te")
+  tab.click("Turn one")
+  spell(tab, "tea")
+  try_charm(tab, 0, 0)
+  tab.click("Add the charm")
+  expect shown(tab, ".letters") == "" and shown(tab, ".kept li, .lost li") == ""
+}
+
+test "a birthday that's finished in another tab ends here too" {
+  tab = open_birthday()
+  try_charm(tab, 0, 2)
+  other = open_tab("/")
+  other.click("Turn one")
+  try_charm(other, 1, 0)
+  other.click("Add the charm")
+  expect shown(tab, "h2") == "One" and shown(tab, ".charm") == "T Q E A"
+}

@@ -1,0 +1,72 @@
+// The card beside the bracelet on a birthday, which says what a charm would do before it's added.
+import ./birthday { neighbors }
+import ./charm_art { capital }
+import ./party { Plan }
+import ./play
+import ./word_list { WordList }
+import ./years
+
+pub view BirthdayCard() {
+  <aside class="paper" aria-label="Birthday card">
+    <header>
+      <h2>"Happy {years.ordinal(play.current.age() + 1)} birthday"</h2>
+      <p role="status">
+        if party.plan is some(plan) {
+          "{capital(plan.letter)} would come between {neighbors(plan.gap)}."
+        } else {
+          "Three little boxes, and you may keep one."
+        }
+      </p>
+    </header>
+    <div class="sheet">
+      if party.plan is some(plan) { <Consequences plan={plan}/> } else { <Guide/> }
+    </div>
+    <footer>
+      <button class="ghost" on.click={party.leave()}>"Not yet"</button>
+      <button class="primary" disabled={party.plan is none} on.click={party.confirm()}>
+        "Add the charm"
+      </button>
+    </footer>
+  </aside>
+}
+
+view Guide() {
+  <div class="prose">
+    <p>
+      "Choose a charm, then try it in any gap. It will open new words, but it also parts two old neighbors for good."
+    </p>
+    <p>
+      "Each gap shows how many words it would "
+      <b class="opens">"+ open"</b>
+      ", and how many of yours it would "
+      <b class="loses">"− lose"</b>
+      ". Nothing changes until you add the charm."
+    </p>
+  </div>
+}
+
+view Consequences(plan: Plan) {
+  forecast = plan.forecast
+
+  <WordList
+    class="lost"
+    title="You would lose"
+    count={forecast.lost.size}
+    when_empty="Every word on your bracelet is safe."
+  >
+    for find in forecast.lost { <li class="tag">{find.word.upper_ascii()}</li> }
+  </WordList>
+  if not forecast.regained.is_empty() {
+    <WordList class="kept" title="You would get back" count={forecast.regained.size}>
+      for find in forecast.regained { <li class="tag">{find.word.upper_ascii()}</li> }
+    </WordList>
+  }
+  <WordList
+    class="hiding"
+    title="New words to find"
+    count={forecast.opened}
+    when_empty="None yet, though a later charm might use it."
+  >
+    for _ in 0..forecast.opened { <li class="tag" aria-hidden="true">"?"</li> }
+  </WordList>
+}

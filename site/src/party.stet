@@ -1,0 +1,71 @@
+// The birthday that's being decided. Nothing changes in the game until `confirm`.
+import ./bracelet { Bracelet, Letter }
+import ./chimes
+import ./game { Forecast }
+import ./play
+
+// A choice is only good for the bracelet that it was made on, which another tab may change.
+data Choice { bracelet: Bracelet, offer: Int? = none, gap: Int? = none }
+
+// An offer has a forecast for each gap.
+pub data Offer { key letter: Letter, forecasts: List<Forecast> }
+
+pub data Plan { letter: Letter, gap: Int, forecast: Forecast }
+
+var choice: Choice? = none
+
+pub live is_on = @choice?.bracelet == play.current.bracelet
+pub live on_offer = if @is_on { weigh_offers() } else { List<Offer>() }
+pub live picked = picked_offer()
+pub live plan = full_plan()
+
+fn weigh_offers() -> List<Offer> {
+  letters = play.current.offers else return []
+  gaps = play.current.bracelet.size()
+  letters.map(letter => Offer {
+    letter,
+    forecasts: List.filled_by(gaps, gap => play.current.forecast(letter, gap)),
+  })
+}
+
+fn picked_offer() -> Offer? { @on_offer.get(try (try @choice).offer) }
+
+fn full_plan() -> Plan? {
+  offer = try @picked
+  gap = try (try @choice).gap
+  Plan { letter: offer.letter, gap, forecast: offer.forecasts[gap] }
+}
+
+pub fn begin() {
+  play.clear()
+  chimes.stop()
+  @choice = Choice { bracelet: play.current.bracelet }
+  show_stage()
+}
+
+pub fn leave() {
+  @choice = none
+  show_stage()
+}
+
+// On a phone, the buttons that begin and end a birthday are well below the bracelet.
+fn show_stage() {
+  Window.focus("stage")
+  Window.scroll("html", 0, 0)
+}
+
+pub fn pick_offer(index: Int) {
+  if edit @choice is some(choice) { choice.offer = index }
+  chimes.strike(play.current.bracelet.size())
+}
+
+pub fn pick_gap(gap: Int) {
+  if edit @choice is some(choice) { choice.gap = gap }
+  chimes.strike(play.current.bracelet.size())
+}
+
+pub fn confirm() {
+  chosen = copy @plan else return
+  leave()
+  play.add_charm(chosen.letter, chosen.gap)
+}
