@@ -2,8 +2,10 @@ import ./birthday { BirthdayStage }
 import ./birthday_card { BirthdayCard }
 import ./charm_art { Paints }
 import ./diary { Diary }
+import ./finale { MedleyStage, Program }
 import ./masthead { Masthead }
 import ./party
+import ./play
 import ./speaker { Speaker, WebSpeaker }
 import ./spelling { SpellingStage }
 
@@ -17,6 +19,9 @@ view Page() {
       if party.is_on {
         <BirthdayStage/>
         <BirthdayCard/>
+      } else if play.current.is_finished {
+        <MedleyStage/>
+        <Program/>
       } else {
         <SpellingStage/>
         <Diary/>
@@ -28,7 +33,7 @@ view Page() {
 fn press(event: KeyEvent) {
   if party.is_on {
     if event.key == "Escape" { party.leave() }
-  } else {
+  } else if not play.current.is_finished {
     spelling.press(event)
   }
 }

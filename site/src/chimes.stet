@@ -21,14 +21,22 @@ pub fn toggle_mute() {
 fn apply_mute() { Speaker.set_muted(@is_muted) }
 
 pub fn strike(serial: Serial) {
+  stop()
+  join_in(serial)
+}
+
+// Rings a charm over whatever is playing.
+pub fn join_in(serial: Serial) {
   sound(music.chime_of(serial))
   @strikes[serial] += 1
 }
 
-pub fn refuse() { sound(music.refusal) }
+pub fn refuse() {
+  stop()
+  sound(music.refusal)
+}
 
 fn sound(chime: Chime) {
-  stop()
   apply_mute()
   Speaker.play([Note { beat: 0, chime }])
 }

@@ -25,6 +25,10 @@ pub view Diary() {
         <button class="primary" on.click={party.begin()}>
           <Icon name={icons.cake}/>"Turn {years.name(age + 1).lower_ascii()}"
         </button>
+      } else {
+        <button class="primary" on.click={play.finish()}>
+          <Icon name={icons.music}/>"Close the clasp and listen"
+        </button>
       }
     </footer>
   </aside>
@@ -64,18 +68,20 @@ view KeptWords() {
     count={play.kept.size}
     when_empty="Words that you find go here. Those that last until eighteen become your medley."
   >
-    for find in play.kept.reversed() {
-      <li>
-        <button
-          class="plain tag"
-          class.sounding={chimes.cue?.word == find.word}
-          on.click={play.play_word(find.word)}
-        >
-          {find.word.upper_ascii()}
-        </button>
-      </li>
-    }
+    for find in play.kept.reversed() { <WordButton word={find.word}/> }
   </WordList>
+}
+
+pub view WordButton(word: Str) {
+  <li>
+    <button
+      class="plain tag"
+      class.sounding={chimes.cue?.word == word}
+      on.click={play.play_word(word)}
+    >
+      {word.upper_ascii()}
+    </button>
+  </li>
 }
 
 pub view LostWords() {

@@ -37,21 +37,14 @@ fn full_plan() -> Plan? {
 }
 
 pub fn begin() {
-  play.clear()
-  chimes.stop()
+  play.interrupt()
   @choice = Choice { bracelet: play.current.bracelet }
-  show_stage()
+  play.show_stage()
 }
 
 pub fn leave() {
   @choice = none
-  show_stage()
-}
-
-// On a phone, the buttons that begin and end a birthday are well below the bracelet.
-fn show_stage() {
-  Window.focus("stage")
-  Window.scroll("html", 0, 0)
+  play.show_stage()
 }
 
 pub fn pick_offer(index: Int) {

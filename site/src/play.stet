@@ -8,7 +8,7 @@ import ./music { Note }
 import ./trail { Step, Trail }
 
 var first_game = random_game()
-live saved = storage.slot("game", @first_game, on.outside_change: clear())
+live saved = storage.slot("game", @first_game, on.outside_change: interrupt())
 
 pub live current = @saved.value
 pub live kept = @current.kept()
@@ -24,6 +24,8 @@ pub var notice = ""
 // This word stays on show until the next one is begun.
 pub var last_rung = ""
 
+pub live is_medley_playing = chimes.perform.running and @last_rung.is_empty()
+
 // This counts the letters that have been uncovered in each hidden word.
 pub var hints = Map<Text, Int>()
 
@@ -38,6 +40,11 @@ pub fn clear() {
   @begun = none
   @notice = ""
   @last_rung = ""
+}
+
+pub fn interrupt() {
+  chimes.stop()
+  clear()
 }
 
 pub fn tap(place: Int) {
@@ -105,6 +112,30 @@ pub fn add_charm(letter: Letter, gap: Int) {
   is_added = @saved.change(it => it.bracelet == seen and it.celebrate(letter, gap))
   clear()
   if is_added { chimes.perform(music.birthday_song()) }
+}
+
+pub fn finish() {
+  @saved.change(it => it.finish())
+  play_medley()
+}
+
+pub fn play_medley() {
+  clear()
+  chimes.perform(music.medley(@current))
+  show_stage()
+}
+
+pub fn start_over() {
+  interrupt()
+  @hints = Map()
+  @saved.set(random_game())
+  show_stage()
+}
+
+// On a phone, the buttons that move the game on are well below the bracelet.
+pub fn show_stage() {
+  Window.focus("stage")
+  Window.scroll("html", 0, 0)
 }
 
 fn describe(verdict: Verdict, word: Str) -> Text {

@@ -1,0 +1,89 @@
+// The end of a childhood, when the bracelet plays the words that it can still spell.
+import icons { Icon }
+import ./chimes
+import ./diary { LostWords, WordButton }
+import ./geometry { Ring }
+import ./music { Cue }
+import ./play
+import ./stage { HangingCharm, Middle, Stage }
+import ./word_list { WordList }
+import ./years
+
+pub view MedleyStage() {
+  grown = play.current.bracelet
+  ring = Ring(grown.size())
+
+  <Stage ring={ring} lit_gaps={sounding_gaps()}>
+    for place, charm in grown.charms {
+      <HangingCharm
+        ring={ring}
+        place={place}
+        charm={charm}
+        look={if chimes.cue is none { :plain } else { :dim }}
+        on.click={chimes.join_in(charm.serial)}
+      />
+    }
+    <Middle>
+      <div class="billing">
+        if chimes.cue is some(cue) { <Lyric cue={cue}/> } else { <Tally/> }
+      </div>
+      if play.is_medley_playing {
+        <button class="ghost" on.click={chimes.stop()}><Icon name={icons.square}/>"Stop"</button>
+      } else {
+        <button class="primary" on.click={play.play_medley()}>
+          <Icon name={icons.play}/>"Play the medley"
+        </button>
+      }
+    </Middle>
+  </Stage>
+}
+
+fn sounding_gaps() -> List<Int> {
+  cue = chimes.cue else return []
+  route = play.current.bracelet.route(cue.word) else return []
+  play.current.bracelet.gaps_along(route[..cue.index + 1])
+}
+
+view Lyric(cue: Cue) {
+  find = play.kept.first_where(kept => kept.word == cue.word) else return
+  word = cue.word.upper_ascii()
+
+  <p class="lyric"><b>{word.first_bytes(cue.index + 1)}</b>{word[cue.index + 1..]}</p>
+  <p class="caption">
+    if find.age == 0 {
+      "found in the cradle"
+    } else {
+      "found at {years.name(find.age).lower_ascii()}"
+    }
+  </p>
+}
+
+view Tally() {
+  <p class="tally">{play.kept.size.with_noun("word", "words")}</p>
+  <p class="caption">"to take with you"</p>
+}
+
+pub view Program() {
+  <aside class="paper" aria-label="Medley">
+    <header>
+      <h2>"All grown up"</h2>
+      <p>
+        "You found {play.current.finds.size.with_noun("word", "words")}, and kept {play.kept.size}."
+      </p>
+    </header>
+    <div class="sheet">
+      <WordList
+        class="kept"
+        title="Your medley"
+        count={play.kept.size}
+        when_empty="No words have lasted, so the harp plays alone. Tap the charms to join in."
+      >
+        for find in play.kept { <WordButton word={find.word}/> }
+      </WordList>
+      <LostWords/>
+    </div>
+    <footer>
+      <button class="primary" on.click={play.start_over()}>"Begin a new bracelet"</button>
+    </footer>
+  </aside>
+}
