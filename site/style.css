@@ -4,8 +4,9 @@
 @palette { color: #e9c36f }
 
 /* The page is the inside of a jewelry box, so it's dark whatever the device prefers. */
-:root, .dark {
-  color-scheme: dark;
+:root { color-scheme: dark; background: #1f1028; }
+
+.page {
   --font-heading: "Iowan Old Style", "Palatino Linotype", Palatino, Georgia, "Liberation Serif", serif;
   --radius: 0.8rem;
   --gold: #f0cd80;
@@ -22,9 +23,7 @@
   --border: #f0cd8030;
   --primary: var(--gold);
   --primary-foreground: var(--ink);
-}
-
-.page {
+  color: var(--foreground);
   min-height: 100dvh;
   padding: 1rem clamp(0.6rem, 3vw, 2.5rem);
   overflow-x: clip;

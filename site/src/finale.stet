@@ -80,10 +80,19 @@ pub view Program() {
       >
         for find in play.kept { <WordButton word={find.word}/> }
       </WordList>
+      <Record/>
       <LostWords/>
     </div>
     <footer>
       <button class="primary" on.click={play.start_over()}>"Begin a new bracelet"</button>
     </footer>
   </aside>
+}
+
+view Record() {
+  if play.longest_medley > play.kept.size {
+    <p class="aside">"Your longest medley had {play.longest_medley.with_noun("word", "words")}."</p>
+  } else if not play.kept.is_empty() {
+    <p class="aside">"That’s your longest medley yet."</p>
+  }
 }

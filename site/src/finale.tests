@@ -69,3 +69,12 @@ test "a childhood with no words still has an ending" {
   tab.click("Close the clasp and listen")
   expect tab.is_visible("You found 0 words, and kept 0.") and last_pitches().is_empty()
 }
+
+test "the longest medley is remembered from one bracelet to the next" {
+  tab = open_medley()
+  expect tab.is_visible("That’s your longest medley yet.")
+  tab.close()
+  next = open_game(game_with("teaqqqqqqqqqqqqqqqqqq", "tea"))
+  next.click("Close the clasp and listen")
+  expect next.is_visible("Your longest medley had 3 words.")
+}

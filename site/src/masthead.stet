@@ -1,9 +1,13 @@
 import icons { Icon }
+import widgets/dialog
 import ./bracelet { last_age }
 import ./chimes
+import ./help { Help }
 import ./play
 
 pub view Masthead() {
+  var shows_help = false
+
   <header class="masthead">
     <h1>"One Charm " <em>"Every Birthday"</em></h1>
     <Candles age={play.current.age()}/>
@@ -15,8 +19,27 @@ pub view Masthead() {
       >
         <Icon name={if chimes.is_muted { icons.volume_x } else { icons.volume_2 }}/>
       </button>
+      <button class="ghost icon" aria-label="Start over" on.click={await ask_to_start_over()}>
+        <Icon name={icons.rotate_ccw}/>
+      </button>
+      <button class="ghost icon" aria-label="Help" on.click={@shows_help = true}>
+        <Icon name={icons.circle_question_mark}/>
+      </button>
     </div>
   </header>
+  if @shows_help { <Help on.close={@shows_help = false}/> }
+  <dialog.ConfirmDialog/>
+}
+
+fn ask_to_start_over() {
+  is_sure = await dialog.confirm(
+    "Begin a new bracelet?",
+    detail: "This one and its words will be gone.",
+    accept: "Begin again",
+    decline: "Keep this one",
+    is_destructive: true,
+  )
+  if is_sure { play.start_over() }
 }
 
 view Candles(age: Int) {

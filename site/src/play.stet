@@ -15,6 +15,9 @@ pub live kept = @current.kept()
 pub live lost = @current.lost()
 pub live hidden = @current.hidden()
 
+live record = storage.slot("longest-medley", 0)
+pub live longest_medley = @record.value
+
 var begun: Trail? = none
 pub live taps = @begun else Trail(@current.bracelet)
 
@@ -116,6 +119,8 @@ pub fn add_charm(letter: Letter, gap: Int) {
 
 pub fn finish() {
   @saved.change(it => it.finish())
+  words = @kept.size
+  @record.change(it => it = max(it, words))
   play_medley()
 }
 

@@ -1,0 +1,26 @@
+import test_tabs { css }
+import ./helpers { game_with }
+import ./page_helpers { SilentSpeaker, open_game, shown, type_letters }
+import ./speaker { Speaker }
+
+with test_tabs, Speaker = SilentSpeaker {}
+
+test "reading the help leaves a half-spelled word alone" {
+  tab = open_game(game_with("tea"))
+  type_letters(tab, "te")
+  tab.click("Help")
+  expect tab.is_visible("Back to the bracelet")
+  tab.press("a")
+  tab.press("escape")
+  expect not tab.is_visible("Back to the bracelet") and shown(tab, ".letters") == "TE"
+}
+
+test "starting over asks first" {
+  tab = open_game(game_with("stare", "star"))
+  tab.click("Start over")
+  tab.click("Keep this one")
+  expect shown(tab, ".kept li") == "STAR"
+  tab.click("Start over")
+  tab.click("Begin again")
+  expect shown(tab, ".kept li") == "" and tab.count(css(".charm")) == 3
+}
