@@ -3,6 +3,7 @@ import json { Json }
 import random
 import ./bracelet { Bracelet, Letter, last_age }
 import ./dictionary
+import ./links { Links }
 import ./offers { Offers }
 
 // Each of these spells at least five words, most of which a child would know.
@@ -96,13 +97,14 @@ pub fn Game.forecast(self, letter: Letter, gap: Int) -> Forecast {
   require @bracelet.has_room_at(gap)
 
   grown = @bracelet.with_charm(letter, gap)
+  links = Links(@bracelet)
   Forecast {
     lost: @finds.filter(find => @bracelet.can_spell(find.word) and not grown.can_spell(find.word)),
     regained: @finds.filter(
       find => grown.can_spell(find.word) and not @bracelet.can_spell(find.word)
     ),
     opened: dictionary.words.count(word => {
-      word.has(letter)
+      links.might_open(word, letter)
         and grown.can_spell(word)
         and not @bracelet.can_spell(word)
         and not @has_found(word)

@@ -2,6 +2,7 @@
 import random { Rng }
 import ./bracelet { Bracelet, Letter }
 import ./dictionary
+import ./links { Links }
 
 // Each letter's score is multiplied by a number up to this, so that E and S don't win every year.
 const most_luck = 100
@@ -15,11 +16,11 @@ type Luck = Int where 1 <= it <= most_luck
 
 pub fn draw(bracelet: Bracelet, found: [Text], edit rng: Rng) -> Offers {
   closed = dictionary.words.filter(word => not bracelet.can_spell(word) and not found.has(word))
-  links = links_of(bracelet)
+  links = Links(bracelet)
   var prospects = List<Prospect>()
   for index in 0..26 {
     letter = Letter('a' + index)
-    opens = most_opened(bracelet, letter, closed.filter(word => might_open(word, letter, links)))
+    opens = most_opened(bracelet, letter, closed.filter(word => links.might_open(word, letter)))
     prospects.push(Prospect { letter, opens, luck: rng.between(1, most_luck) })
   }
 
@@ -48,30 +49,4 @@ fn most_opened(bracelet: Bracelet, letter: Letter, closed: [Text]) -> Size {
   }
 
   most
-}
-
-// For each pair of letters, this says whether the second can be tapped straight after the first.
-fn links_of(bracelet: Bracelet) -> List<Bool> {
-  var links = List.filled(26 * 26, false)
-  for place, charm in bracelet.charms {
-    neighbor = bracelet.charms[bracelet.place_after(place)]
-    links[pair_index(charm.letter, charm.letter)] = true
-    links[pair_index(charm.letter, neighbor.letter)] = true
-    links[pair_index(neighbor.letter, charm.letter)] = true
-  }
-
-  links
-}
-
-fn pair_index(first: u8, second: u8) -> Int { Int(first - 'a') * 26 + Int(second - 'a') }
-
-// Trying every word with every letter in every gap would stall the page. A new charm only adds
-// steps to and from itself, so a word's other steps must be there already, which rules most out.
-fn might_open(word: [u8], letter: Letter, links: [Bool]) -> Bool {
-  for i in 1..word.size {
-    (from, to) = (word[i - 1], word[i])
-    if from != letter and to != letter and not links[pair_index(from, to)] { return false }
-  }
-
-  word.has(letter)
 }

@@ -5,18 +5,6 @@ test "a letter is scored by its best gap" {
   expect most_opened(strung("stare"), 'o', ["toss", "roe", "roes", "dog"]) == 2
 }
 
-test "the shortcut rules out no word that a charm would open" {
-  set_time_limit(120s)
-  strand = strung(each("tea", "banter", "streamdolinepastewob"))
-  letter = Letter(each('e', 'l', 's', 'z'))
-  links = links_of(strand)
-  for gap in 0..min(strand.size(), 6) {
-    for word in dictionary.words_on(strand.with_charm(letter, gap)) {
-      expect strand.can_spell(word) or might_open(word, letter, links)
-    }
-  }
-}
-
 test "the luckiest useless letter loses to the unluckiest useful one" {
   prospects = [
     Prospect { letter: 'q', opens: 0, luck: 100 },
