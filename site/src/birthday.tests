@@ -104,3 +104,10 @@ test "a birthday that's finished in another tab ends here too" {
   other.click("Add the charm")
   expect shown(tab, "h2") == "One" and shown(tab, ".charm") == "T Q E A"
 }
+
+test "a double click adds one charm, and doesn't begin the next birthday" {
+  tab = open_birthday()
+  try_charm(tab, 0, 1)
+  tab.double_click("Add the charm")
+  expect shown(tab, "h2") == "One"
+}

@@ -4,6 +4,7 @@ import ./bracelet { last_age }
 import ./chimes
 import ./party
 import ./play
+import ./questions { ask_to_finish }
 import ./word_list { WordList }
 import ./years
 
@@ -22,11 +23,12 @@ pub view Diary() {
     </div>
     <footer>
       if age < last_age {
-        <button class="primary" on.click={party.begin()}>
+        // The second half of a double click on "Add the charm" lands here.
+        <button class="primary" on.click={if event.click_count < 2 { party.begin() }}>
           <Icon name={icons.cake}/>"Turn {years.name(age + 1).lower_ascii()}"
         </button>
       } else {
-        <button class="primary" on.click={play.finish()}>
+        <button class="primary" on.click={await ask_to_finish()}>
           <Icon name={icons.music}/>"Close the clasp and listen"
         </button>
       }

@@ -5,6 +5,7 @@ import ./diary { LostWords, WordButton }
 import ./geometry { Ring }
 import ./music { Cue }
 import ./play
+import ./questions { ask_to_start_over }
 import ./stage { HangingCharm, Middle, Stage }
 import ./word_list { WordList }
 import ./years
@@ -84,7 +85,7 @@ pub view Program() {
       <LostWords/>
     </div>
     <footer>
-      <button class="primary" on.click={play.start_over()}>"Begin a new bracelet"</button>
+      <button class="primary" on.click={await ask_to_start_over()}>"Begin a new bracelet"</button>
     </footer>
   </aside>
 }

@@ -15,6 +15,7 @@ fn open_medley() -> BrowserTab {
   tab.click("Add the charm")
   spell(tab, "dog")
   tab.click("Close the clasp and listen")
+  tab.click("Close it")
   tab
 }
 
@@ -60,6 +61,7 @@ test "no word can be added once the clasp is closed" {
 test "a new bracelet starts from nothing, and stops the medley" {
   tab = open_medley()
   tab.click("Begin a new bracelet")
+  tab.click("Begin again")
   wait(2500ms)
   expect tab.count(css(".charm")) == 3 and shown(tab, ".kept li, .lost li, .charm-lit") == ""
 }
@@ -67,6 +69,7 @@ test "a new bracelet starts from nothing, and stops the medley" {
 test "a childhood with no words still has an ending" {
   tab = open_game(game_with("abcdefghijklmnopqrstu"))
   tab.click("Close the clasp and listen")
+  tab.click("Close it")
   expect tab.is_visible("You found 0 words, and kept 0.") and last_pitches().is_empty()
 }
 
@@ -76,5 +79,16 @@ test "the longest medley is remembered from one bracelet to the next" {
   tab.close()
   next = open_game(game_with("teaqqqqqqqqqqqqqqqqqq", "tea"))
   next.click("Close the clasp and listen")
+  next.click("Close it")
   expect next.is_visible("Your longest medley had 3 words.")
+}
+
+test "the clasp asks first only while words are still hiding" {
+  tab = open_game(game_with("teaqqqqqqqqqqqqqqqqqq", "tea"))
+  tab.click("Close the clasp and listen")
+  expect tab.is_visible("You’d leave 1 word still hiding.")
+  tab.click("Keep looking")
+  spell(tab, "tee")
+  tab.click("Close the clasp and listen")
+  expect shown(tab, ".tally") == "2 words"
 }

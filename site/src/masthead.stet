@@ -4,6 +4,7 @@ import ./bracelet { last_age }
 import ./chimes
 import ./help { Help }
 import ./play
+import ./questions { ask_to_start_over }
 
 pub view Masthead() {
   var shows_help = false
@@ -29,17 +30,6 @@ pub view Masthead() {
   </header>
   if @shows_help { <Help on.close={@shows_help = false}/> }
   <dialog.ConfirmDialog/>
-}
-
-fn ask_to_start_over() {
-  is_sure = await dialog.confirm(
-    "Begin a new bracelet?",
-    detail: "This one and its words will be gone.",
-    accept: "Begin again",
-    decline: "Keep this one",
-    is_destructive: true,
-  )
-  if is_sure { play.start_over() }
 }
 
 view Candles(age: Int) {

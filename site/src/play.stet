@@ -119,6 +119,9 @@ pub fn add_charm(letter: Letter, gap: Int) {
 
 pub fn finish() {
   @saved.change(it => it.finish())
+
+  // Another tab may have started over while this one was asking.
+  if not @current.is_finished { return }
   words = @kept.size
   @record.change(it => it = max(it, words))
   play_medley()

@@ -1,0 +1,26 @@
+// These steps can't be undone, and each one's button appears where another has just been clicked.
+import widgets/dialog
+import ./play
+
+pub fn ask_to_start_over() {
+  is_sure = await dialog.confirm(
+    "Begin a new bracelet?",
+    detail: "This one and its words will be gone.",
+    accept: "Begin again",
+    decline: "Keep this one",
+    is_destructive: true,
+  )
+  if is_sure { play.start_over() }
+}
+
+pub fn ask_to_finish() {
+  if play.hidden.is_empty() { return play.finish() }
+
+  is_sure = await dialog.confirm(
+    "Close the clasp for good?",
+    detail: "You’d leave {play.hidden.size.with_noun("word", "words")} still hiding.",
+    accept: "Close it",
+    decline: "Keep looking",
+  )
+  if is_sure { play.finish() }
+}
