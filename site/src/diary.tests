@@ -8,16 +8,16 @@ with test_tabs, Speaker = SilentSpeaker {}
 test "a word moves from hiding to the bracelet, where the newest comes first" {
   tab = open_game(game_with("ban"))
   expect shown(tab, "h2") == "Newborn"
-  expect shown(tab, "h3") == "Still hiding 5 On the bracelet 0"
-  expect shown(tab, ".hiding li") == "••• ••• ••• •••• ••••••"
+  expect shown(tab, "h3") == "Still hiding 6 On the bracelet 0"
+  expect shown(tab, ".hiding li") == "••• ••• ••• •••• •••• ••••••"
   for word in ["banana", "nab", "bab", "nab"] { spell(tab, word) }
-  expect shown(tab, "h3") == "Still hiding 3 On the bracelet 2"
-  expect shown(tab, ".hiding li") == "••• ••• ••••"
+  expect shown(tab, "h3") == "Still hiding 4 On the bracelet 2"
+  expect shown(tab, ".hiding li") == "••• ••• •••• ••••"
   expect shown(tab, ".kept li") == "NAB BANANA"
 }
 
 test "hints uncover every letter but the last, which has to be heard" {
-  tab = open_game(game_with("ban", "baa ban nab banana"))
+  tab = open_game(game_with("ban", "baa ban nab naan banana"))
   tab.click("Hint for a word of 4 letters")
   expect shown(tab, ".hiding li") == "N•••" and last_pitches() == [79, 76, 79, 76]
   for _ in 0..4 { tab.click(css(".hiding button")) }

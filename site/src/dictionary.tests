@@ -11,5 +11,5 @@ test "the list is sorted, has no repeats, and has only words that charms could s
 
 expect is_word("banana") and not is_word("banan") and not is_word("")
 expect words_on(strung("tea")) == ["ate", "eat", "tat", "tea", "tee"]
-expect words_on(strung("ban")) == ["baa", "ban", "banana", "nab", "nana"]
+expect words_on(strung("ban")) == ["baa", "ban", "banana", "naan", "nab", "nana"]
 expect words_on(strung("xyz")).is_empty()
