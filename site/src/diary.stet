@@ -23,8 +23,7 @@ pub view Diary() {
     </div>
     <footer>
       if age < last_age {
-        // The second half of a double click on "Add the charm" lands here.
-        <button class="primary" on.click={if event.click_count < 2 { party.begin() }}>
+        <button class="primary" on.click={party.begin()}>
           <Icon name={icons.cake}/>"Turn {years.name(age + 1).lower_ascii()}"
         </button>
       } else {

@@ -1,4 +1,4 @@
-// These steps can't be undone, and each one's button appears where another has just been clicked.
+// These steps can't be undone, so they ask first.
 import widgets/dialog
 import ./play
 

@@ -7,7 +7,11 @@ import ./stage { HangingCharm, Middle, Stage }
 pub view SpellingStage() {
   ring = Ring(play.current.bracelet.size())
 
-  <Stage ring={ring} lit_gaps={play.current.bracelet.gaps_along(play.taps.places)}>
+  <Stage
+    ring={ring}
+    lit_gaps={play.current.bracelet.gaps_along(play.taps.places)}
+    on.keydown.enter={if event.target_is_self { play.ring() }}
+  >
     for place, charm in play.current.bracelet.charms {
       <HangingCharm
         ring={ring}
@@ -51,12 +55,7 @@ view Word() {
 view Controls() {
   is_empty = play.taps.places.is_empty()
 
-  <div
-    id="controls"
-    class="controls"
-    tabindex="-1"
-    on.keydown.enter={if event.target_is_self { play.ring() }}
-  >
+  <div class="controls">
     <button
       class="ghost icon"
       aria-label="Take back a letter"
@@ -94,7 +93,7 @@ pub fn press(event: KeyEvent) {
     play.type_letter(key[0])
 
     // Enter should ring this word, and not press whichever button was used last.
-    Window.focus("controls")
+    Window.focus("stage")
   } else if key == "backspace" {
     play.step_back()
   } else if key == "escape" {

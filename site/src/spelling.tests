@@ -62,3 +62,11 @@ test "Enter rings the word, and doesn't tap the last charm again" {
   tab.press("enter")
   expect shown(tab, ".rung") == "TEA"
 }
+
+test "Enter still rings the word after a click that missed a charm" {
+  tab = open_game(game_with("tea"))
+  for charm in ["T sun", "E heart", "A star"] { tab.click(charm) }
+  tab.focus(css("#stage"))
+  tab.press("enter")
+  expect shown(tab, ".rung") == "TEA"
+}
