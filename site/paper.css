@@ -21,7 +21,7 @@
 .paper > header { border-bottom: 1px solid var(--rule); }
 .paper > header p { font: italic 1.05rem / 1.3 var(--font-heading); color: var(--muted-foreground); }
 .paper > footer { display: flex; gap: 0.5rem; border-top: 1px solid var(--rule); }
-.paper > footer button { min-height: 2.75rem; }
+.paper > footer button { min-height: 2.75rem; font-size: 1rem; }
 .paper > footer .primary { flex: 1; }
 .paper h2 { font-size: 2rem; line-height: 1.2; outline: none; }
 .paper h3 { margin-bottom: 0.45rem; font: 700 1.05rem var(--font-heading); }
@@ -55,4 +55,5 @@
 @media (max-width: 52rem) {
   .paper { height: auto; }
   .paper > * { padding-inline: 1.4rem 1rem; }
+  .sticky { position: sticky; bottom: 0; border-radius: 0 0 1.2rem 0.4rem; background: inherit; }
 }

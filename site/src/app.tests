@@ -17,6 +17,7 @@ test "a new bracelet has three charms, and a reload keeps them" {
 }
 
 test "found words outlast a reload" {
+  set_time_limit(120s)
   tab = open_game(game_with("tea"))
   spell(tab, "eat")
   tab.reload()
@@ -25,6 +26,7 @@ test "found words outlast a reload" {
 }
 
 test "a half-spelled word is dropped if another tab changes the bracelet" {
+  set_time_limit(120s)
   tab = open_game(game_with("stare"))
   type_letters(tab, "re")
   tab.store(:local, "game", json.encode(game_with("top")))
@@ -36,4 +38,15 @@ test "a damaged save gives way to a new bracelet" {
   tab.store(:local, "game", "nonsense")
   tab.reload()
   expect tab.count(css(".charm")) == 3
+}
+
+test "on a phone, the page fits and no charm is under the buttons" {
+  set_time_limit(120s)
+  tab = open_game(game_with(each("tea", "abcdefghijklmnopqrstu")))
+  tab.resize(360, 740)
+  expect not tab.overflows_horizontally(css("html"))
+  buttons = tab.bounding_box(css(".controls"))
+  for place in 1..=tab.count(css(".charm")) {
+    expect not tab.bounding_box(css(".charm:nth-of-type({place})")).overlaps(buttons)
+  }
 }

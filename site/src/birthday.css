@@ -1,5 +1,5 @@
 .instruction { font: italic 1.25em / 1.2 var(--font-heading); }
-.offers { display: flex; gap: 1cqw; margin-bottom: 4cqw; }
+.offers { display: flex; gap: 1cqw; }
 
 .offer {
   display: block;
@@ -53,3 +53,7 @@
 /* The chosen gap's marker opens into a halo around the new charm. */
 .gap[aria-pressed="true"] b { visibility: hidden; }
 .gap[aria-pressed="true"] .pin { border: 2px dashed var(--gold); border-radius: 50%; background: none; }
+
+@keyframes unwrap {
+  from { opacity: 0; scale: 0.5; rotate: -12deg; }
+}

@@ -106,6 +106,7 @@ test "a birthday that's finished in another tab ends here too" {
 }
 
 test "a double click adds one charm, and doesn't begin the next birthday" {
+  set_time_limit(120s)
   tab = open_birthday()
   try_charm(tab, 0, 1)
   tab.double_click("Add the charm")

@@ -21,7 +21,7 @@ pub view Diary() {
       <KeptWords/>
       <LostWords/>
     </div>
-    <footer>
+    <footer class="sticky">
       if age < last_age {
         <button class="primary" on.click={party.begin()}>
           <Icon name={icons.cake}/>"Turn {years.name(age + 1).lower_ascii()}"

@@ -20,7 +20,7 @@ pub view MedleyStage() {
         ring={ring}
         place={place}
         charm={charm}
-        look={if chimes.cue is none { :plain } else { :dim }}
+        look={:plain}
         on.click={chimes.join_in(charm.serial)}
       />
     }

@@ -61,4 +61,12 @@ pub fn confirm() {
   chosen = copy @plan else return
   leave()
   play.add_charm(chosen.letter, chosen.gap)
+  cheer()
+}
+
+// Confetti falls while this runs.
+pub action cheer() {
+  restart if running
+
+  await sleep(3200ms)
 }

@@ -24,7 +24,7 @@ pub live taps = @begun else Trail(@current.bracelet)
 // This says what came of the latest tap or word.
 pub var notice = ""
 
-// This word stays on show until the next one is begun.
+// This is the word whose tune was played last. It's empty for a hint, and for the medley.
 pub var last_rung = ""
 
 pub live is_medley_playing = chimes.perform.running and @last_rung.is_empty()

@@ -19,7 +19,7 @@ pub WebSpeaker is Speaker {
   fn play(self, notes: [Note]) { schedule(notes) }
   fn hush(self) { drop_waiting() }
   fn set_muted(self, is_muted: Bool) {
-    set_volume(if is_muted { 0.0 } else { 0.8 })
+    set_volume(if is_muted { 0.0 } else { 0.65 })
   }
 }
 

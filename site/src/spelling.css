@@ -9,7 +9,7 @@
 .rung { color: var(--gold); text-shadow: 0 0 3cqw #f0cd8080; animation: swell 0.6s ease-out; }
 .prompt { font: italic 1.25em / 1.25 var(--font-heading); }
 .notice { min-height: 2.6em; color: var(--muted-foreground); }
-.controls { display: flex; gap: 0.25rem; outline: none; }
+.controls { display: flex; margin-bottom: 3cqw; }
 .controls button { border-radius: 2rem; white-space: nowrap; }
 
 @keyframes swell {

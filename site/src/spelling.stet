@@ -1,6 +1,10 @@
 // The bracelet between birthdays, when its charms spell words.
 import icons { Icon }
+import ./bracelet { last_age }
+import ./chimes
+import ./confetti { Confetti }
 import ./geometry { Ring }
+import ./party
 import ./play
 import ./stage { HangingCharm, Middle, Stage }
 
@@ -35,6 +39,7 @@ pub view SpellingStage() {
       <p class="notice" role="status">{play.notice}</p>
       <Controls/>
     </Middle>
+    if party.cheer.running { <Confetti/> }
   </Stage>
 }
 
@@ -44,12 +49,26 @@ view Word() {
   <div class="word">
     if not word.is_empty() {
       <p class="letters">{word.upper_ascii()}</p>
-    } else if not play.last_rung.is_empty() {
+    } else if chimes.perform.running and not play.last_rung.is_empty() {
       <p class="rung">{play.last_rung.upper_ascii()}</p>
     } else {
-      <p class="prompt">"Tap neighboring charms, or type, to spell a word."</p>
+      <p class="prompt">{prompt()}</p>
     }
   </div>
+}
+
+fn prompt() -> Text {
+  if play.hidden.is_empty() {
+    if play.current.age() < last_age {
+      "No words are hiding. Time for cake!"
+    } else {
+      "No words are hiding. Time for your medley!"
+    }
+  } else if play.current.finds.is_empty() {
+    "Tap neighboring charms to spell a word. You can repeat them."
+  } else {
+    "{play.hidden.size.with_noun("word is", "words are")} hiding."
+  }
 }
 
 view Controls() {

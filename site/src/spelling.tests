@@ -1,4 +1,4 @@
-import test_tabs { css }
+import test_tabs { css, wait }
 import ./helpers { game_with }
 import ./page_helpers { SilentSpeaker, open_game, shown, spell, type_letters }
 import ./speaker { Speaker }
@@ -69,4 +69,12 @@ test "Enter still rings the word after a click that missed a charm" {
   tab.focus(css("#stage"))
   tab.press("enter")
   expect shown(tab, ".rung") == "TEA"
+}
+
+test "the middle of the bracelet counts down the words that are left" {
+  tab = open_game(game_with("tea", "ate eat tat tea"))
+  expect shown(tab, ".prompt") == "1 word is hiding."
+  spell(tab, "tee")
+  wait(2s)
+  expect shown(tab, ".prompt") == "No words are hiding. Time for cake!"
 }

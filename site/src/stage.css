@@ -29,13 +29,13 @@
 }
 
 .charm-lit { filter: drop-shadow(0 0 2cqw #ffdf8e) brightness(1.08); scale: 1.1; z-index: 1; }
-.charm-dim { filter: brightness(0.62) saturate(0.6); }
+.charm-dim { filter: brightness(0.68); }
 
 @media (hover: hover) {
   .charm:enabled:hover { scale: 1.07; }
 }
 
-.swing { display: block; transform-origin: 50% -5%; animation: swing 1.4s ease-in-out; }
+.swing { position: relative; display: block; transform-origin: 50% -5%; animation: swing 1.4s ease-in-out; }
 
 @keyframes swing {
   10% { rotate: 13deg; }
@@ -44,9 +44,26 @@
   78% { rotate: -2deg; }
 }
 
+.struck::after {
+  content: "♪";
+  position: absolute;
+  top: 0;
+  right: 0;
+  color: #fff1bd;
+  font-size: 5cqw;
+  opacity: 0;
+  pointer-events: none;
+  animation: rise 1.4s ease-out;
+}
+
+@keyframes rise {
+  15% { opacity: 1; }
+  to { translate: 2cqw -9cqw; }
+}
+
 .middle {
   position: absolute;
-  inset: 27% 24%;
+  inset: 24% 24% 28%;
   display: flex;
   flex-direction: column;
   align-items: center;

@@ -24,6 +24,10 @@ pub view Stage(ring: Ring, lit_gaps: [Int], children: view(), ...section) {
 }
 
 pub view HangingCharm(ring: Ring, place: Int, charm: Charm, look: Look, ...button) {
+  // Strikes from before the charm appeared send up no note.
+  var earlier_strikes = chimes.strikes[charm.serial]
+
+  strikes = chimes.strikes[charm.serial]
   middle = ring.point(F64(place))
   shown: Look = if chimes.cue?.serial == charm.serial { :lit } else { look }
 
@@ -35,7 +39,9 @@ pub view HangingCharm(ring: Ring, place: Int, charm: Charm, look: Look, ...butto
     style.width="{ring.charm_size}%"
     ...
   >
-    <span class="swing" key={chimes.strikes[charm.serial]}><CharmArt charm={charm}/></span>
+    <span class="swing" key={strikes} class.struck={strikes > @earlier_strikes}>
+      <CharmArt charm={charm}/>
+    </span>
   </button>
 }
 
