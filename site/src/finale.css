@@ -3,4 +3,4 @@
 .lyric { color: #a585ab; letter-spacing: 0.05em; }
 .lyric b, .tally { color: var(--gold); font-weight: inherit; text-shadow: 0 0 3cqw #f0cd8070; }
 .caption { font: italic 1.25em var(--font-heading); }
-button { border-radius: 2rem; }
+.billing + button { border-radius: 2rem; }

@@ -29,7 +29,9 @@ pub view MedleyStage() {
         if chimes.cue is some(cue) { <Lyric cue={cue}/> } else { <Tally/> }
       </div>
       if play.is_medley_playing {
-        <button class="ghost" on.click={chimes.stop()}><Icon name={icons.square}/>"Stop"</button>
+        <button class="ghost" on.click={chimes.stop()}>
+          <Icon name={icons.circle_stop}/>"Stop"
+        </button>
       } else {
         <button class="primary" on.click={play.play_medley()}>
           <Icon name={icons.play}/>"Play the medley"

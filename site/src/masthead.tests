@@ -24,3 +24,16 @@ test "starting over asks first" {
   tab.click("Begin again")
   expect shown(tab, ".kept li") == "" and tab.count(css(".charm")) == 3
 }
+
+test "starting over ends a birthday, even if the same three letters come up again" {
+  set_time_limit(120s)
+  tab = open_game(game_with("tea"))
+  loop {
+    letters = shown(tab, ".charm")
+    tab.click("Turn one")
+    tab.click("Start over")
+    tab.click("Begin again")
+    expect shown(tab, "h2") == "Newborn"
+    if shown(tab, ".charm") == letters { break }
+  }
+}

@@ -110,9 +110,9 @@ pub fn hint(word: Str) {
 }
 
 pub fn add_charm(letter: Letter, gap: Int) {
-  // The warning was about this bracelet, and another tab may have just saved a different one.
-  seen = copy @current.bracelet
-  is_added = @saved.change(it => it.bracelet == seen and it.celebrate(letter, gap))
+  // The warning was about this game, and another tab may have just saved a different one.
+  seen = copy @current
+  is_added = @saved.change(it => it == seen and it.celebrate(letter, gap))
   clear()
   if is_added { chimes.perform(music.birthday_song()) }
 }

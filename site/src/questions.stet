@@ -1,5 +1,6 @@
 // These steps can't be undone, so they ask first.
 import widgets/dialog
+import ./party
 import ./play
 
 pub fn ask_to_start_over() {
@@ -10,7 +11,9 @@ pub fn ask_to_start_over() {
     decline: "Keep this one",
     is_destructive: true,
   )
-  if is_sure { play.start_over() }
+  if not is_sure { return }
+  party.leave()
+  play.start_over()
 }
 
 pub fn ask_to_finish() {
