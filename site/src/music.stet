@@ -43,6 +43,11 @@ table rhythm(letters: Int) -> List<Int> {
 
 // A word that the bracelet can't spell has no notes.
 pub fn tune(bracelet: Bracelet, word: Str, start: Int = 0) -> List<Note> {
+  claim result.size == if bracelet.can_spell(word) { word.size } else { 0 }
+  claim every note in result {
+    note.cue is some(cue) and cue.word == word and note.chime == chime_of(cue.serial)
+  }
+
   route = bracelet.route(word) else return []
   beats = rhythm(route.size)
   List.filled_by(route.size, index => {

@@ -16,6 +16,14 @@ pub fn Trail.word(self) -> Text {
 }
 
 pub fn Trail.can_reach(self, place: Int) -> Bool {
+  spec is_near = if @places.last() is some(last) {
+    are_touching(@bracelet.size(), last, place)
+  } else {
+    true
+  }
+
+  claim result == (0 <= place < @bracelet.size() and is_near)
+
   if place < 0 or place >= @bracelet.size() { return false }
   @bracelet.can_step(@places.last() else place, place)
 }
