@@ -112,3 +112,15 @@ test "a double click adds one charm, and doesn't begin the next birthday" {
   tab.double_click("Add the charm")
   expect shown(tab, "h2") == "One"
 }
+
+test "while a charm is being tried, each marker stays between its own two neighbors" {
+  set_time_limit(120s)
+  tab = open_birthday()
+  tab.set_reduced_motion(true)
+  try_charm(tab, 0, 0)
+
+  // T R E A puts E at the bottom of the loop, and A on its left.
+  marker = tab.bounding_box("Between E and A: opens 13, loses 1")
+  (bottom, left) = (tab.bounding_box("E heart"), tab.bounding_box("A star"))
+  expect left.x < marker.x < bottom.x and left.y < marker.y < bottom.y
+}

@@ -34,6 +34,7 @@ test "each word is shown as it's played, with the age that it was found at" {
   wait(2550ms)
   expect shown(tab, ".lyric, .caption") == "DOG found at eighteen"
   expect shown(tab, ".lyric b") == "DO" and shown(tab, ".charm-lit") == "O"
+  expect tab.attribute(css(".lit-link"), "d") == Ring(21).link(9)
   wait(3s)
   expect tab.is_visible("Play the medley") and shown(tab, ".lyric") == ""
 }
