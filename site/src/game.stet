@@ -31,6 +31,12 @@ pub type Game {
   claim every later in 0..@finds.size {
     every earlier in 0..later { @finds[earlier].word != @finds[later].word }
   }
+  // Nothing changes a finished game.
+  claim every method {
+    if old @is_finished { identical(self, old self) }
+  }
+  // A find is never forgotten, changed or moved.
+  claim every method { @finds.starts_with(old @finds) }
 
 pub Game is Json
 
@@ -69,9 +75,10 @@ pub fn Game.hidden(self) -> List<Text> {
   dictionary.words_on(@bracelet).filter(word => not @has_found(word))
 }
 
-pub type Verdict = fresh | known | too_short | not_a_word | out_of_reach
+pub type Verdict = fresh | known | too_short | not_a_word | out_of_reach | too_late
 
 pub fn Game.judge(self, word: Str) -> Verdict {
+  if @is_finished { return :too_late }
   if word.size < dictionary.shortest_word { return :too_short }
   if not @bracelet.can_spell(word) { return :out_of_reach }
   if @has_found(word) { return :known }
@@ -80,10 +87,11 @@ pub fn Game.judge(self, word: Str) -> Verdict {
 
 pub fn Game.ring(edit self, word: Str) -> Verdict {
   spec is_listed = word.size >= 3 and dictionary.is_word(word)
-  claim (result == :fresh) == (is_listed and @bracelet.can_spell(word) and not old @has_found(word))
+  spec is_hidden = is_listed and old (@bracelet.can_spell(word) and not @has_found(word))
+  claim (result == :fresh) == (is_hidden and not old @is_finished)
   claim if result == :fresh { @finds == old @finds + [Find { word, age: @age() }] }
   claim if result != :fresh { @finds == old @finds }
-  claim @bracelet == old @bracelet and @offers == old @offers
+  claim identical(self, Game { ..old self, finds: @finds })
 
   verdict = @judge(word)
   if verdict == :fresh { @finds.push(Find { word, age: @age() }) }
@@ -126,7 +134,7 @@ pub fn Game.celebrate(edit self, letter: Letter, gap: Int) -> Bool {
     identical(self, old self)
   }
 
-  claim @finds == old @finds
+  claim @finds == old @finds and @is_finished == old @is_finished
 
   if not @can_add(letter, gap) { return false }
   @bracelet = @bracelet.with_charm(letter, gap)
@@ -145,5 +153,7 @@ pub proof fn forecast_comes_true(before: Game, after: Game, letter: Letter, gap:
 }
 
 pub fn Game.finish(edit self) {
+  claim identical(self, Game { ..old self, is_finished: @age() == 18 })
+
   if @age() == last_age { @is_finished = true }
 }

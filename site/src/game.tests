@@ -18,6 +18,14 @@ test "a word is found once, and only if it's listed and in reach" {
   expect game.hidden().has("rats") and not game.hidden().has("star")
 }
 
+test "a word can be found at eighteen, but not once the game is finished" {
+  var game = game_with("stareqqqqqqqqqqqqqqqq", "star")
+  game.finish()
+  finished = copy game
+  expect game.ring(each("rats", "star", "at")) == :too_late
+  expect game == finished
+}
+
 test "a forecast lists the found words that cross the gap, and counts the new ones" {
   game = game_with("tea", "tea tee tat")
 

@@ -153,5 +153,6 @@ fn describe(verdict: Verdict, word: Str) -> Text {
     :too_short => "A word needs at least three letters."
     :not_a_word => "{word} isn’t in the word list."
     :out_of_reach => "The bracelet can’t spell {word}."
+    :too_late => "The clasp is closed, so no more words can be added."
   }
 }
