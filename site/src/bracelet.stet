@@ -151,3 +151,24 @@ pub proof fn every_route_is_found(bracelet: Bracelet, word: [u8], route: [Int]) 
 
   if word.size > 1 { every_route_is_found(bracelet, word[1..], route[1..]) }
 }
+
+// These two letters are on one charm, or on two that touch.
+pub spec fn are_linked(bracelet: Bracelet, first: u8, second: u8) -> Bool {
+  any from, one in bracelet.charms {
+    any to, other in bracelet.charms {
+      one.letter == first and other.letter == second and are_touching(bracelet.size(), from, to)
+    }
+  }
+}
+
+pub spec fn follows_the_chain(bracelet: Bracelet, word: [u8]) -> Bool {
+  (every letter in word {
+    any charm in bracelet.charms { charm.letter == letter }
+  }) and (every i in 1..word.size { are_linked(bracelet, word[i - 1], word[i]) })
+}
+
+pub proof fn spelling_follows_the_chain(bracelet: Bracelet, word: [u8]) {
+  claim if bracelet.can_spell(word) { follows_the_chain(bracelet, word) }
+
+  if bracelet.route(word) is some(route) { prove is_route(bracelet, word, route) }
+}

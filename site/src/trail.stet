@@ -1,18 +1,30 @@
 // The word that's being spelled, as the places that have been tapped so far.
-import ./bracelet { Bracelet, are_touching }
+import ./bracelet { Bracelet, are_touching, every_route_is_found, spelling_follows_the_chain }
 import ./dictionary { longest_word }
 
 pub type Trail { pub readonly bracelet: Bracelet, pub readonly places: List<Int> = [] }
   claim every place in @places { 0 <= place < @bracelet.size() }
   // Consecutive letters come from neighboring charms, or from a repeated tap on one.
   claim every i in 1..@places.size { are_touching(@bracelet.size(), @places[i - 1], @places[i]) }
+  claim @places.size <= 9
+  claim every method { @bracelet == old @bracelet }
 
 pub type Step = taken | too_far | no_such_charm | too_long
 
 pub fn Trail.new(bracelet: Bracelet) -> Trail { Trail { bracelet } }
 
+pub spec fn Trail.letters(self) -> [u8] { @places.map(place => u8(@bracelet.charms[place].letter)) }
+
 pub fn Trail.word(self) -> Text {
-  @places.map(place => "{Char(@bracelet.charms[place].letter)}").join("")
+  claim result.bytes == @letters()
+
+  // Nobody taps out a word only to be told that the bracelet can't spell it.
+  claim result.is_empty() or @bracelet.can_spell(result)
+
+  proof if not @places.is_empty() { every_route_is_found(@bracelet, @letters(), @places) }
+  var word = ""
+  for place in @places { word.push(@bracelet.charms[place].letter) }
+  word
 }
 
 pub fn Trail.can_reach(self, place: Int) -> Bool {
@@ -40,6 +52,14 @@ pub fn Trail.tap(edit self, place: Int) -> Step {
 
 // A key doesn't say which of two matching charms is meant, so the earlier letters may move too.
 pub fn Trail.type_letter(edit self, letter: u8) -> Step {
+  spec typed = old @letters() + [letter]
+  claim (result == :taken) == (typed.size <= 9 and @bracelet.can_spell(typed))
+  claim if result == :taken { @letters() == typed } else { identical(self, old self) }
+  claim (result == :too_long) == (typed.size > 9)
+  claim (result == :no_such_charm)
+    == (typed.size <= 9 and every charm in @bracelet.charms { charm.letter != letter })
+
+  proof spelling_follows_the_chain(@bracelet, typed)
   if @places.size >= longest_word { return :too_long }
   if not @bracelet.can_spell([letter]) { return :no_such_charm }
 
@@ -49,4 +69,8 @@ pub fn Trail.type_letter(edit self, letter: u8) -> Step {
   :taken
 }
 
-pub fn Trail.step_back(edit self) { _ = @places.pop() }
+pub fn Trail.step_back(edit self) {
+  claim @places == old @places[..max(@places.size - 1, 0)]
+
+  _ = @places.pop()
+}

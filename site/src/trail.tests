@@ -18,6 +18,15 @@ test "typing moves to the other charm with the same letter when it has to" {
   expect trail.places == [3, 4]
 }
 
+test "taps and keys can be mixed, and a key that isn't a letter changes nothing" {
+  var trail = Trail(strung("taxtop"))
+  trail.step_back()
+  expect trail.word() == "" and trail.tap(0) == :taken
+  expect trail.type_letter(each(0, 'T', 0xff)) == :no_such_charm and trail.places == [0]
+  expect trail.type_letter('o') == :taken and trail.tap(5) == :taken
+  expect trail.word() == "top"
+}
+
 test "a trail stops at nine letters" {
   var trail = Trail(strung("tea"))
   for _ in 0..9 { expect trail.tap(1) == :taken }
