@@ -1,5 +1,5 @@
 // Turns charms into chimes, words into tunes, and a childhood into a medley.
-import ./bracelet { Bracelet, Serial }
+import ./bracelet { Bracelet, Serial, is_route }
 import ./game { Game }
 
 // The music is a lullaby in six-eight time, and a beat here is an eighth note.
@@ -41,12 +41,35 @@ table rhythm(letters: Int) -> List<Int> {
   else => List.filled_by(letters, beat => beat)
 }
 
+// Each note is the chime of the charm at that step of the route, and its cue names that charm.
+pub spec fn rings_route(bracelet: Bracelet, word: Str, route: [Int], notes: [Note]) -> Bool {
+  is_route(bracelet, word, route) and notes.size == route.size and every index, note in notes {
+    serial = bracelet.charms[route[index]].serial
+    note.chime == chime_of(serial) and note.cue == Cue { word, index, serial }
+  }
+}
+
+// These notes are what you'd hear if you tapped the word out.
+pub spec fn is_tune(bracelet: Bracelet, word: Str, notes: [Note]) -> Bool {
+  any route: List<Int> { rings_route(bracelet, word, route, notes) }
+}
+
+pub spec fn are_one_at_a_time(notes: [Note]) -> Bool {
+  every i in 1..notes.size { notes[i - 1].beat < notes[i].beat }
+}
+
 // A word that the bracelet can't spell has no notes.
 pub fn tune(bracelet: Bracelet, word: Str, start: Int = 0) -> List<Note> {
   claim result.size == if bracelet.can_spell(word) { word.size } else { 0 }
   claim every note in result {
     note.cue is some(cue) and cue.word == word and note.chime == chime_of(cue.serial)
   }
+
+  claim if bracelet.can_spell(word) { is_tune(bracelet, word, result) }
+  claim are_one_at_a_time(result) and every note in result { note.beat >= start }
+
+  // If there are several routes, it's the one that the page lights up.
+  claim if bracelet.route(word) is some(route) { rings_route(bracelet, word, route, result) }
 
   route = bracelet.route(word) else return []
   beats = rhythm(route.size)

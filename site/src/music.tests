@@ -6,6 +6,11 @@ test "a word's tune is the chimes of its charms" {
   expect tune(strung("tea"), "dog").is_empty()
 }
 
+test "when a letter is on two charms, the one that spells the word rings" {
+  expect tune(strung("taxtop"), "top").map(note => note.chime.pitch) == [81, 74, 84]
+  expect tune(strung("tatxy"), "xtaty").map(note => note.chime.pitch) == [81, 79, 76, 72, 74]
+}
+
 test "a charm keeps its chime when another is put before it" {
   expect tune(strung("tea").with_charm('x', 0), "eat") == tune(strung("tea"), "eat")
 }
