@@ -1,6 +1,6 @@
 // Turns charms into chimes, words into tunes, and a childhood into a medley.
 import ./bracelet { Bracelet, Serial, is_route }
-import ./game { Game }
+import ./game { Find, Game }
 
 // The music is a lullaby in six-eight time, and a beat here is an eighth note.
 pub const beat_length = 180ms
@@ -85,17 +85,55 @@ pub fn birthday_song() -> List<Note> {
   melody.map(((beat, pitch)) => plucked(beat, pitch)) + [plucked(8, 48)]
 }
 
+pub spec fn melody_of(notes: [Note]) -> [Note] { notes.filter(note => note.cue is not none) }
+
+// The notes are the tune of each of these words in turn, with nothing before, between or after.
+pub spec fn are_tunes(bracelet: Bracelet, finds: [Find], notes: [Note]) -> Bool {
+  last = finds.last() else return notes.is_empty()
+  start = notes.size - last.word.size
+  start >= 0
+    and is_tune(bracelet, last.word, notes[start..])
+    and are_tunes(bracelet, finds[..finds.size - 1], notes[..start])
+}
+
 // The words that are kept play in the order that they were found, over a harp.
 pub fn medley(game: Game) -> List<Note> {
+  // It plays exactly the found words that can still be spelled, each once and in order.
+  spec lasting = game.finds.filter(find => game.bracelet.can_spell(find.word))
+  claim are_tunes(game.bracelet, lasting, melody_of(result))
+
+  // The notes sound in the order that they're listed, and no letter drowns out another.
+  claim every i in 1..result.size { result[i - 1].beat <= result[i].beat }
+  claim are_one_at_a_time(melody_of(result))
+
+  // The accompaniment can't be mistaken for a charm.
+  claim every note in result { (note.cue is none) == (note.chime.voice == :harp) }
+
   var notes = List<Note>(), bars = 2
-  for find in game.kept() {
+  for at, find in game.kept() {
+    invariant are_tunes(game.bracelet, lasting[..at], notes) and are_one_at_a_time(notes)
+    invariant every note in notes { note.cue is not none and note.chime.voice != :harp }
+    invariant if notes.last() is some(last) { last.beat < bars * beats_per_bar }
+
     notes.append(tune(game.bracelet, find.word, start: bars * beats_per_bar))
     if notes.last() is some(last) { bars = last.beat / beats_per_bar + 1 }
   }
 
+  spec melody = notes
   for bar in 0..bars { notes.append(accompaniment(bar)) }
   for i, pitch in closing_chord { notes.push(plucked(bars * beats_per_bar + i, pitch)) }
+  prove melody_of(notes) == melody
+  proof sorting_keeps_the_melody(notes, notes.sorted_by(note => note.beat))
   notes.sorted_by(note => note.beat)
+}
+
+proof fn sorting_keeps_the_melody(notes: [Note], score: [Note]) {
+  require are_one_at_a_time(melody_of(notes)) and is_permutation(score, notes)
+  require score.sorted((a, b) => a.beat < b.beat)
+  claim melody_of(score) == melody_of(notes)
+
+  permutation_filter(score, notes, note => note.cue is not none)
+  permutation_sorted(melody_of(score), melody_of(notes), (a, b) => a.beat < b.beat)
 }
 
 // C, A minor, F and G last two bars each. The G has no third, which would clash with a charm's C.
