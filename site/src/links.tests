@@ -4,11 +4,24 @@ import ./helpers { strung }
 test "the shortcut rules out no word that a charm would open" {
   set_time_limit(120s)
   strand = strung(each("tea", "banter", "streamdolinepastewob"))
-  letter = Letter(each('e', 'l', 's', 'z'))
+  letter = Letter(each('a'..='z'))
   links = Links(strand)
-  for gap in 0..min(strand.size(), 6) {
-    for word in dictionary.words_on(strand.with_charm(letter, gap)) {
-      expect strand.can_spell(word) or links.might_open(word, letter)
-    }
+  ruled_out = dictionary.words.filter(
+    word => not links.might_open(word, letter) and not strand.can_spell(word)
+  )
+  for gap in 0..strand.size() {
+    grown = strand.with_charm(letter, gap)
+    expect ruled_out.first_where(word => grown.can_spell(word)) is none
   }
+}
+
+test "a word may cross the gap that closes a long bracelet, either way, or have its charm there" {
+  links = Links(strung("atqqqqqqqqqqqqqqqqqc"))
+  expect links.might_open("cats", 's') and links.might_open("tack", 'k')
+  expect links.might_open("coat", 'o')
+}
+
+// The claim would allow a shortcut that ruled nothing out.
+test "the shortcut rules out a word that lacks the letter, or needs another missing step" {
+  expect not Links(strung("stare")).might_open(each("star", "toast"), 'o')
 }
