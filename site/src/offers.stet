@@ -1,6 +1,6 @@
 // Chooses the three charms that a birthday offers.
 import random { Rng }
-import ./bracelet { Bracelet, Letter }
+import ./bracelet { Bracelet, Letter, last_age }
 import ./dictionary
 import ./links { Links }
 
@@ -14,24 +14,95 @@ pub type Offers = List<Letter>
 data Prospect { letter: Letter, opens: Size, luck: Luck }
 type Luck = Int where 1 <= it <= most_luck
 
+// This counts the listed words that a charm would make spellable, and that have never been found.
+pub spec fn new_words(bracelet: Bracelet, found: [Text], letter: Letter, gap: Int) -> Int {
+  require bracelet.has_room_at(gap)
+
+  grown = bracelet.with_charm(letter, gap)
+  dictionary.words.count(
+    word => grown.can_spell(word) and not bracelet.can_spell(word) and not found.has(word)
+  )
+}
+
+pub spec fn is_useful(bracelet: Bracelet, found: [Text], letter: Letter) -> Bool {
+  any gap in 0..bracelet.size() {
+    bracelet.has_room_at(gap) and new_words(bracelet, found, letter, gap) > 0
+  }
+}
+
+// A letter that opens nothing is only offered if every letter that opens a word is offered too.
+pub spec fn favor_new_words(offered: [Letter], bracelet: Bracelet, found: [Text]) -> Bool {
+  (every letter in offered { is_useful(bracelet, found, letter) })
+    or (every letter: Letter {
+      offered.has(letter) or not is_useful(bracelet, found, letter)
+    })
+}
+
 pub fn draw(bracelet: Bracelet, found: [Text], edit rng: Rng) -> Offers {
+  proved require bracelet.age() < last_age
+  claim favor_new_words(result, bracelet, found)
+
+  // So the three always differ, as their type requires.
+  claim never panics except ["deep recursion"]
+
+  prospects = score_letters(bracelet, found, edit rng)
+  prove every letter: Letter { prospects[letter - 'a'].letter == letter }
+  [first, second, third] = best_three(prospects) else panic("There are always three.")
+  [first.letter, second.letter, third.letter]
+}
+
+spec fn is_scored(prospect: Prospect, bracelet: Bracelet, found: [Text]) -> Bool {
+  require bracelet.age() < last_age
+
+  (every gap in 0..bracelet.size() {
+    new_words(bracelet, found, prospect.letter, gap) <= prospect.opens
+  })
+    and (any gap in 0..bracelet.size() {
+      new_words(bracelet, found, prospect.letter, gap) == prospect.opens
+    })
+}
+
+fn score_letters(bracelet: Bracelet, found: [Text], edit rng: Rng) -> List<Prospect> {
+  proved require bracelet.age() < last_age
+  claim result.size == 26 and every index, prospect in result { prospect.letter == 'a' + index }
+  claim every prospect in result { is_scored(prospect, bracelet, found) }
+
   closed = dictionary.words.filter(word => not bracelet.can_spell(word) and not found.has(word))
   links = Links(bracelet)
   var prospects = List<Prospect>()
   for index in 0..26 {
+    invariant every prospect in prospects { is_scored(prospect, bracelet, found) }
+
     letter = Letter('a' + index)
-    opens = most_opened(bracelet, letter, closed.filter(word => links.might_open(word, letter)))
+    likely = closed.filter(word => links.might_open(word, letter))
+    prove every gap in 0..bracelet.size() {
+      spellable(bracelet.with_charm(letter, gap), likely) == new_words(bracelet, found, letter, gap)
+    } by {
+      grown = bracelet.with_charm(letter, gap)
+      prove every word in closed {
+        if grown.can_spell(word) { links.might_open(word, letter) }
+      }
+
+      prove spellable(grown, likely) == spellable(grown, closed)
+      filtering_first_counts_the_same(dictionary.words, bracelet, grown, found)
+    }
+
+    opens = most_opened(bracelet, letter, likely)
     prospects.push(Prospect { letter, opens, luck: rng.between(1, most_luck) })
   }
 
-  [first, second, third] = best_three(prospects) else panic("There are always three.")
-  [first.letter, second.letter, third.letter]
+  prospects
 }
 
 fn best_three(prospects: [Prospect]) -> List<Prospect> {
   require prospects.size >= 3
   claim result.size == 3
   claim every chosen in result { prospects.has(chosen) }
+  claim every chosen in result {
+    every other in prospects {
+      result.has(other) or other.opens * other.luck <= chosen.opens * chosen.luck
+    }
+  }
 
   // However the luck falls, a letter that opens nothing never beats one that opens a word.
   claim if result.any(chosen => chosen.opens == 0) {
@@ -42,6 +113,15 @@ fn best_three(prospects: [Prospect]) -> List<Prospect> {
 }
 
 fn most_opened(bracelet: Bracelet, letter: Letter, closed: [Text]) -> Size {
+  proved require bracelet.age() < last_age
+  claim every gap in 0..bracelet.size() {
+    spellable(bracelet.with_charm(letter, gap), closed) <= result
+  }
+
+  claim any gap in 0..bracelet.size() {
+    spellable(bracelet.with_charm(letter, gap), closed) == result
+  }
+
   var most = 0
   for gap in 0..bracelet.size() {
     grown = bracelet.with_charm(letter, gap)
@@ -49,4 +129,20 @@ fn most_opened(bracelet: Bracelet, letter: Letter, closed: [Text]) -> Size {
   }
 
   most
+}
+
+spec fn spellable(bracelet: Bracelet, words: [Text]) -> Int {
+  words.count(word => bracelet.can_spell(word))
+}
+
+proof fn filtering_first_counts_the_same(
+  words: [Text],
+  before: Bracelet,
+  grown: Bracelet,
+  found: [Text],
+) {
+  claim spellable(grown, words.filter(word => not before.can_spell(word) and not found.has(word)))
+    == words.count(
+      word => grown.can_spell(word) and not before.can_spell(word) and not found.has(word)
+    )
 }

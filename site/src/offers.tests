@@ -39,3 +39,22 @@ test "a word that was found before doesn't count as new" {
   var rng = random.new(each(0..6))
   expect not draw(strand, found, edit rng).has('s')
 }
+
+test "a letter's score counts the gap that closes a long bracelet, and leaves out found words" {
+  // Between C and T, O opens coo, coot, cot, too, toot and tot.
+  (found, opens) = each(("", 6), ("cot too", 4))
+  var rng = random.new(1)
+  prospects = score_letters(
+    strung("tqqqqqqqqqqqqqqqqqqc"),
+    found.words().list().map(word => Text(word)),
+    edit rng,
+  )
+  expect prospects['o' - 'a'].opens == opens and prospects['x' - 'a'].opens == 0
+}
+
+test "the only letter that opens a word is always offered, and there are three offers even if none does" {
+  var rng = random.new(each(0..4))
+  strand = strung("tea")
+  expect draw(strand, dictionary.words.filter(word => word != "wet"), edit rng).has('w')
+  expect draw(strand, dictionary.words, edit rng).size == 3
+}
