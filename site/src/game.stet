@@ -4,7 +4,7 @@ import random
 import ./bracelet { Bracelet, Letter, last_age }
 import ./dictionary
 import ./links { Links }
-import ./offers { Offers }
+import ./offers { Offers, favor_new_words, new_words }
 
 // Each of these spells at least five words, most of which a child would know.
 const first_letters: List<Text> = [
@@ -37,15 +37,29 @@ pub type Game {
   }
   // A find is never forgotten, changed or moved.
   claim every method { @finds.starts_with(old @finds) }
+  // The offers are drawn a year ahead, and are as good on the day, whatever is found meanwhile.
+  claim every method {
+    if (old self).has_good_offers() { @has_good_offers() }
+  }
 
 pub Game is Json
 
+pub spec fn Game.found_words(self) -> [Text] { @finds.map(find => find.word) }
+
+pub spec fn Game.has_good_offers(self) -> Bool {
+  if @offers is some(offered) { favor_new_words(offered, @bracelet, @found_words()) } else { true }
+}
+
 pub fn Game.new(seed: u32) -> Game {
+  claim result.bracelet.size() == 3 and result.finds.is_empty() and result.has_good_offers()
+
   letters = first_letters[Int(seed) % first_letters.size]
   Game.starting_with(Bracelet(letters[0], letters[1], letters[2]), seed)
 }
 
 pub fn Game.starting_with(bracelet: Bracelet, seed: u32) -> Game {
+  claim result.has_good_offers()
+
   Game { seed, bracelet, offers: next_offers(bracelet, [], seed) }
 }
 
@@ -58,7 +72,11 @@ fn next_offers(bracelet: Bracelet, finds: [Find], seed: u32) -> Offers? {
 
 pub fn Game.age(self) -> Age { @bracelet.age() }
 
-pub fn Game.has_found(self, word: Str) -> Bool { @finds.any(find => find.word == word) }
+pub fn Game.has_found(self, word: Str) -> Bool {
+  claim result == @found_words().has(word)
+
+  @finds.any(find => find.word == word)
+}
 
 pub fn Game.kept(self) -> List<Find> {
   claim every find: Find {
@@ -68,10 +86,21 @@ pub fn Game.kept(self) -> List<Find> {
   @finds.filter(find => @bracelet.can_spell(find.word))
 }
 
-pub fn Game.lost(self) -> List<Find> { @finds.filter(find => not @bracelet.can_spell(find.word)) }
+pub fn Game.lost(self) -> List<Find> {
+  claim every find: Find {
+    result.has(find) == (@finds.has(find) and not @kept().has(find))
+  }
+
+  @finds.filter(find => not @bracelet.can_spell(find.word))
+}
 
 // These can be spelled now, and haven't been found yet.
 pub fn Game.hidden(self) -> List<Text> {
+  claim every word: Text {
+    result.has(word)
+      == (dictionary.words.has(word) and @bracelet.can_spell(word) and not @has_found(word))
+  }
+
   dictionary.words_on(@bracelet).filter(word => not @has_found(word))
 }
 
@@ -95,6 +124,7 @@ pub fn Game.ring(edit self, word: Str) -> Verdict {
 
   verdict = @judge(word)
   if verdict == :fresh { @finds.push(Find { word, age: @age() }) }
+  proof offers.finds_change_no_count(@bracelet, (old self).found_words(), @found_words())
   verdict
 }
 
@@ -103,6 +133,7 @@ pub data Forecast { lost: List<Find>, regained: List<Find>, opened: Int }
 
 pub fn Game.forecast(self, letter: Letter, gap: Int) -> Forecast {
   require @bracelet.has_room_at(gap)
+  claim result.opened == new_words(@bracelet, @found_words(), letter, gap)
 
   grown = @bracelet.with_charm(letter, gap)
   links = Links(@bracelet)
@@ -135,6 +166,7 @@ pub fn Game.celebrate(edit self, letter: Letter, gap: Int) -> Bool {
   }
 
   claim @finds == old @finds and @is_finished == old @is_finished
+  claim if result { @has_good_offers() }
 
   if not @can_add(letter, gap) { return false }
   @bracelet = @bracelet.with_charm(letter, gap)

@@ -146,3 +146,22 @@ proof fn filtering_first_counts_the_same(
       word => grown.can_spell(word) and not before.can_spell(word) and not found.has(word)
     )
 }
+
+// A word that's found this year could already be spelled, so it was never counted as new.
+pub proof fn finds_change_no_count(bracelet: Bracelet, before: [Text], after: [Text]) {
+  require every word: Text {
+    bracelet.can_spell(word) or before.has(word) == after.has(word)
+  }
+
+  claim every letter: Letter {
+    is_useful(bracelet, before, letter) == is_useful(bracelet, after, letter)
+  }
+
+  prove every letter: Letter {
+    every gap: Int {
+      if bracelet.has_room_at(gap) {
+        new_words(bracelet, before, letter, gap) == new_words(bracelet, after, letter, gap)
+      }
+    }
+  }
+}
