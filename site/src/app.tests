@@ -40,6 +40,24 @@ test "a damaged save gives way to a new bracelet" {
   expect tab.count(css(".charm")) == 3
 }
 
+test "a save with an impossible find gives way to a new bracelet, and is set aside" {
+  (good, bad) = each((`"star"`, `"ZZZZ"`), (`"age":2`, `"age":9`))
+  played = game_with("stare", "star")
+  tab = open_game(played)
+  expect shown(tab, ".kept li, .lost li") == "STAR"
+
+  damaged = json.encode(played).replace(good, bad)
+  tab.store(:local, "game", damaged)
+  tab.reload()
+  expect tab.count(css(".charm")) == 3 and shown(tab, ".kept li, .lost li") == ""
+  expect tab.stored(:local, "game") == damaged
+
+  // It stays where it is until the player saves something over it.
+  tab.click("Start over")
+  tab.click("Begin again")
+  expect tab.stored(:local, "game.unread") == damaged
+}
+
 test "on a phone, the page fits and no charm is under the buttons" {
   set_time_limit(120s)
   tab = open_game(game_with(each("tea", "abcdefghijklmnopqrstu")))

@@ -55,6 +55,35 @@ pub fn Bracelet.with_charm(self, letter: Letter, gap: Int) -> Bracelet {
   Bracelet { charms }
 }
 
+// Returns the bracelet as it was at this age.
+pub fn Bracelet.at_age(self, age: Int) -> Bracelet {
+  require 0 <= age <= @age()
+
+  size = first_charms + age
+  proof pigeonhole_in_range(
+    @charms.filter(charm => charm.serial < size),
+    charm => charm.serial,
+    0,
+    size,
+  )
+  proof pigeonhole_in_range(
+    @charms.filter(charm => charm.serial >= size),
+    charm => charm.serial,
+    size,
+    @size(),
+  )
+  Bracelet { charms: @charms.filter(charm => charm.serial < size) }
+}
+
+pub proof fn a_birthday_leaves_the_past_alone(bracelet: Bracelet, letter: Letter, gap: Int) {
+  claim bracelet.at_age(bracelet.age()) == bracelet
+  claim if bracelet.has_room_at(gap) {
+    every age in 0..=bracelet.age() {
+      bracelet.with_charm(letter, gap).at_age(age) == bracelet.at_age(age)
+    }
+  }
+}
+
 pub fn Bracelet.place_after(self, place: Int) -> Int {
   if place == @size() - 1 { 0 } else { place + 1 }
 }
@@ -104,6 +133,25 @@ fn Bracelet.can_spell_from(self, start: Int, word: [u8]) -> Bool {
     or @can_spell_from(start, word[1..])
     or @can_spell_from(@place_after(start), word[1..])
     or @can_spell_from(@place_before(start), word[1..])
+}
+
+// This is slower than `can_spell`. It's for checking a saved game, where a claim can't recurse.
+pub fn Bracelet.can_spell_without_recursion(self, word: [u8]) -> Bool {
+  claim result == @can_spell(word)
+
+  var can_start = List.filled(@size(), true)
+  for at, letter in reverse word {
+    invariant can_start.size == @size() and every place in 0..@size() {
+      can_start[place] == (at == word.size or @can_spell_from(place, word[at..]))
+    }
+
+    can_start = List.filled_by(@size(), place => {
+      @charms[place].letter == letter
+        and (can_start[place] or can_start[@place_after(place)] or can_start[@place_before(place)])
+    })
+  }
+
+  not word.is_empty() and can_start.has(true)
 }
 
 // Returns the places to tap for a word.

@@ -9,6 +9,7 @@ test "the list is sorted, has no repeats, and has only words that charms could s
   }
 }
 
+expect words.all(word => is_word(word)) and not is_word(each("a", "zzzz"))
 expect is_word("banana") and not is_word("banan") and not is_word("")
 expect words_on(strung("tea")) == ["ate", "eat", "tat", "tea", "tee"]
 expect words_on(strung("ban")) == ["baa", "ban", "banana", "naan", "nab", "nana"]

@@ -31,6 +31,13 @@ pub type Game {
   claim every later in 0..@finds.size {
     every earlier in 0..later { @finds[earlier].word != @finds[later].word }
   }
+  // Each find is a listed word, which the bracelet could spell at the age that it was found.
+  claim every find in @finds {
+    dictionary.is_word(find.word)
+      and find.age <= @bracelet.age()
+      and @bracelet.at_age(find.age).can_spell_without_recursion(find.word)
+  }
+  claim every i in 1..@finds.size { @finds[i - 1].age <= @finds[i].age }
   // Nothing changes a finished game.
   claim every method {
     if old @is_finished { identical(self, old self) }

@@ -84,3 +84,31 @@ test "a saved game that breaks the rules isn't read" {
   )
   expect json.try_decode<Game>(damaged) is none
 }
+
+fn is_read(letters: Str, finds: [(Text, Age)]) -> Bool {
+  written = json.encode(finds.map(((word, age)) => Find { word, age }))
+  saved = json.encode(game_with(letters)).replace(`"finds":[]`, `"finds":` + written)
+  json.try_decode<Game>(saved) is not none
+}
+
+test "a saved game isn't read if one of its finds isn't a word" {
+  expect is_read("zoo", [("zoo", 0)])
+  word = each("ZZZZ", "zzzz", "ZOO", "zo", "", "zoö", "o".repeat(30), "o".repeat(60) + "x")
+  expect not is_read("zoo", [("zoo", 0), (word, 0)])
+}
+
+test "a saved game isn't read if a word couldn't have been found when it says" {
+  // S T A gets its R at one, and its E at two.
+  expect is_read("stare", [("sat", 0), ("star", 1), ("rats", 1), ("rest", 2)])
+  expect not is_read("tea", [("tea", each(1, 9))])
+  expect not is_read("stare", [each(("star", 0), ("sat", 1), ("rest", 1), ("dog", 2))])
+  expect not is_read("stare", [("star", 1), ("sat", 0)])
+}
+
+const first_release_save: Str = embed "first_release_save.json"
+
+test "a whole childhood that the first release saved is still read" {
+  game = json.decode<Game>(first_release_save)
+  expect game.finds.size == 19 and not game.lost().is_empty()
+  expect json.encode(game) == first_release_save.trim()
+}
