@@ -19,11 +19,12 @@ pub WebSpeaker is Speaker {
   fn play(self, notes: [Note]) { schedule(notes) }
   fn hush(self) { drop_waiting() }
   fn set_muted(self, is_muted: Bool) {
-    set_volume(if is_muted { 0.0 } else { 0.65 })
+    set_volume(if is_muted { 0.0 } else { 1.0 })
   }
 }
 
-data Mixer { context: AudioContext, volume: GainNode }
+// The volume comes last, so that muting silences the echo too.
+data Mixer { context: AudioContext, input: GainNode, volume: GainNode }
 data Scheduled { source: AudioBufferSourceNode, start: F64 }
 
 // A browser allows sound only after a click or a key press, so this is made for the first note.
@@ -38,16 +39,18 @@ fn open_mixer() -> Mixer? {
 
 fn new_mixer() -> Mixer {
   context = AudioContext()
-  volume = GainNode(context)
+  input = GainNode(context, gain: 0.65)
   limiter = DynamicsCompressorNode(context, threshold: -8, knee: 6)
   room = ConvolverNode(context, buffer: echo(context.sample_rate))
   room_level = GainNode(context, gain: 0.3)
-  volume.connect(limiter)
-  volume.connect(room)
+  volume = GainNode(context)
+  input.connect(limiter)
+  input.connect(room)
   room.connect(room_level)
   room_level.connect(limiter)
-  limiter.connect(context.destination)
-  Mixer { context, volume }
+  limiter.connect(volume)
+  volume.connect(context.destination)
+  Mixer { context, input, volume }
 }
 
 // Noise that dies away sounds like the echo of a room.
@@ -88,7 +91,7 @@ fn schedule(notes: [Note]) {
   for i, note in notes {
     source = AudioBufferSourceNode(output.context, buffer: buffers[i])
     start = now + F64((music.beat_length * note.beat).ms()) / 1000.0
-    source.connect(output.volume)
+    source.connect(output.input)
     source.start(start)
     @scheduled.push(Scheduled { source, start })
   }

@@ -1,0 +1,126 @@
+"""Serves the built site, and opens it in Chromium, which is driven through its debugging pipe."""
+
+import contextlib
+import functools
+import http.server
+import json
+import os
+import shutil
+import subprocess
+import tempfile
+import threading
+
+NAMES = ["chromium", "chromium-browser", "chrome-headless-shell", "google-chrome"]
+
+FIND_BUTTON = """async (label) => {
+  for (let tries = 0; tries < 1500; tries++) {
+    const button = [...document.querySelectorAll("button:enabled")]
+      .find((button) => (button.ariaLabel ?? button.textContent) === label);
+    if (button) return button;
+    await new Promise((resolve) => setTimeout(resolve, 20));
+  }
+  throw new Error(`There's no button called ${label}.`);
+}"""
+
+
+def locate():
+    paths = [os.getenv("CHROME_PATH"), os.getenv("CHROME"), *map(shutil.which, NAMES)]
+    return next(filter(None, paths), None)
+
+
+class QuietHandler(http.server.SimpleHTTPRequestHandler):
+    def log_message(self, *_):
+        pass
+
+
+@contextlib.contextmanager
+def launch(site):
+    handler = functools.partial(QuietHandler, directory=site)
+    server = http.server.ThreadingHTTPServer(("127.0.0.1", 0), handler)
+    threading.Thread(target=server.serve_forever, daemon=True).start()
+    with tempfile.TemporaryDirectory(ignore_cleanup_errors=True) as profile:
+        flags = ["--headless", "--remote-debugging-pipe", "--disable-background-networking"]
+        if os.geteuid() == 0:
+            flags.append("--no-sandbox")  # Chromium has none for root.
+
+        # Chromium reads its commands from descriptor 3, and answers on 4.
+        process = subprocess.Popen(
+            ["sh", "-c", 'exec "$@" 3<&0 4>&1 >/dev/null 2>&1', "sh", locate(), *flags]
+            + [f"--user-data-dir={profile}"],
+            stdin=subprocess.PIPE,
+            stdout=subprocess.PIPE,
+        )
+        try:
+            yield Browser(process, f"http://127.0.0.1:{server.server_port}/")
+        finally:
+            process.terminate()
+            process.wait()
+
+
+class Browser:
+    def __init__(self, process, address):
+        self.process = process
+        self.address = address
+        self.last_id = 0
+        self.unread = b""
+
+    def wait_for(self, is_wanted):
+        while True:
+            while b"\0" not in self.unread:
+                more = self.process.stdout.read1()
+                assert more, "Chromium has gone."
+                self.unread += more
+            text, self.unread = self.unread.split(b"\0", 1)
+            message = json.loads(text)
+            if is_wanted(message):
+                return message
+
+    def send(self, method, session=None, **params):
+        self.last_id += 1
+        command = {"id": self.last_id, "method": method, "params": params}
+        if session:
+            command["sessionId"] = session
+        self.process.stdin.write(json.dumps(command).encode() + b"\0")
+        self.process.stdin.flush()
+        reply = self.wait_for(lambda message: message.get("id") == self.last_id)
+        assert "result" in reply, reply
+        return reply["result"]
+
+    def new_profile(self):
+        return self.send("Target.createBrowserContext")["browserContextId"]
+
+
+class Tab:
+    """Tabs that have the same profile share their storage. `prelude` runs before each load."""
+
+    def __init__(self, browser, profile, prelude):
+        self.browser = browser
+        self.profile = profile
+        target = browser.send("Target.createTarget", url="about:blank", browserContextId=profile)
+        self.session = browser.send("Target.attachToTarget", flatten=True, **target)["sessionId"]
+        browser.send("Page.enable", self.session)
+        browser.send("Page.addScriptToEvaluateOnNewDocument", self.session, source=prelude)
+        self.load()
+
+    def load(self):
+        self.browser.send("Page.navigate", self.session, url=self.browser.address)
+        self.browser.wait_for(lambda message: message.get("method") == "Page.loadEventFired")
+
+    def call(self, function, *arguments):
+        reply = self.browser.send(
+            "Runtime.evaluate",
+            self.session,
+            expression=f"({function})(...{json.dumps(arguments)})",
+            awaitPromise=True,
+            returnByValue=True,
+            userGesture=True,
+        )
+        assert "exceptionDetails" not in reply, reply
+        return reply["result"].get("value")
+
+    def wait_for_button(self, label):
+        self.call(FIND_BUTTON, label)
+
+    def click(self, *labels):
+        for label in labels:
+            self.call(f"async (label) => (await ({FIND_BUTTON})(label)).click()", label)
