@@ -1,3 +1,4 @@
+import widgets/dialog
 import ./birthday { BirthdayStage }
 import ./birthday_card { BirthdayCard }
 import ./charm_art { Paints }
@@ -10,6 +11,8 @@ import ./speaker { Speaker, WebSpeaker }
 import ./spelling { SpellingStage }
 
 with Speaker = WebSpeaker {}
+
+claim before play.start_over() { dialog.confirm returned true }
 
 view Page() {
   <div class="page dark" on.keydown={press(event)}>

@@ -1,7 +1,7 @@
 import test_tabs { css, open_tab }
 import ./dictionary
-import ./helpers { strung }
-import ./page_helpers { SilentSpeaker, last_pitches, shown, spell }
+import ./helpers { game_with, strung }
+import ./page_helpers { SilentSpeaker, last_pitches, open_game, shown, spell, type_letters }
 import ./speaker { Speaker }
 
 with test_tabs, Speaker = SilentSpeaker {}
@@ -32,6 +32,40 @@ test "through a whole childhood, every warning comes true and the medley plays w
   tab.click("Close it")
   expect tab.count(css(".charm")) == 21 and tab.texts(css(".kept li")) == left
   expect left.size > 0 and last_pitches().size == left.join("").size
+
+  notes = (Speaker.play.calls.last() else panic("nothing was played")).args.notes
+  letters = notes.filter_map(note => note.cue).map(cue => cue.word[cue.index])
+  expect letters == left.join("").lower_ascii().bytes
+}
+
+test "two tabs that spell in turn keep each other's words, and each word once" {
+  tab = open_game(game_with("stare"))
+  other = open_tab("/")
+  spell(tab, "star")
+  spell(other, "rest")
+  spell(other, "star")
+  spell(tab, "see")
+  expect shown(tab, ".kept li") == "SEE REST STAR" and shown(other, ".kept li") == "SEE REST STAR"
+}
+
+test "a word that's waiting to be rung isn't added once another tab has closed the clasp" {
+  tab = open_game(game_with("teaqqqqqqqqqqqqqqqqqq", "tea"))
+  other = open_tab("/")
+  type_letters(tab, "tee")
+  other.click("Close the clasp and listen")
+  other.click("Close it")
+  tab.press("enter")
+  expect tab.is_visible("You found 1 word, and kept 1.") and shown(other, ".kept li") == "TEA"
+}
+
+test "closing the clasp leaves alone a bracelet that another tab has begun meanwhile" {
+  tab = open_game(game_with("teaqqqqqqqqqqqqqqqqqq", "tea"))
+  other = open_tab("/")
+  tab.click("Close the clasp and listen")
+  other.click("Start over")
+  other.click("Begin again")
+  tab.click("Close it")
+  expect shown(tab, "h2") == "Newborn" and Speaker.play.calls.is_empty()
 }
 
 test "random clicks and reloads never break the page" {
