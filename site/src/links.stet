@@ -21,8 +21,6 @@ pub fn Links.new(bracelet: Bracelet) -> Links {
 
   var pairs = List.filled(256 * 256, false)
   for place, charm in bracelet.charms {
-    invariant every done in 0..place { has_steps_at(pairs, bracelet, done) }
-
     neighbor = bracelet.charms[bracelet.place_after(place)]
     pairs[pair_index(charm.letter, charm.letter)] = true
     pairs[pair_index(charm.letter, neighbor.letter)] = true
@@ -61,11 +59,11 @@ proof fn other_steps_were_there(bracelet: Bracelet, letter: Letter, gap: Int, wo
   }
 
   grown = bracelet.with_charm(letter, gap)
-  prove every place, charm in grown.charms {
-    place == gap + 1 or charm == bracelet.charms[old_place(place, gap)]
-  }
 
+  // Each step is between charms that touch, and two old charms that touch now also did before.
   spelling_follows_the_chain(grown, word)
+
+  // A route that avoids the new charm is a route on the old bracelet too.
   if grown.route(word) is some(route) and not word.has(letter) {
     every_route_is_found(bracelet, word, route.map(place => old_place(place, gap)))
   }

@@ -132,7 +132,6 @@ proof fn sorting_keeps_the_melody(notes: [Note], score: [Note]) {
   require score.sorted((a, b) => a.beat < b.beat)
   claim melody_of(score) == melody_of(notes)
 
-  permutation_filter(score, notes, note => note.cue is not none)
   permutation_sorted(melody_of(score), melody_of(notes), (a, b) => a.beat < b.beat)
 }
 

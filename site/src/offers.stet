@@ -71,8 +71,6 @@ fn score_letters(bracelet: Bracelet, found: [Text], edit rng: Rng) -> List<Prosp
   links = Links(bracelet)
   var prospects = List<Prospect>()
   for index in 0..26 {
-    invariant every prospect in prospects { is_scored(prospect, bracelet, found) }
-
     letter = Letter('a' + index)
     likely = closed.filter(word => links.might_open(word, letter))
     prove every gap in 0..bracelet.size() {
