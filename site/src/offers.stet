@@ -41,6 +41,11 @@ pub spec fn favor_new_words(offered: [Letter], bracelet: Bracelet, found: [Text]
 pub fn draw(bracelet: Bracelet, found: [Text], edit rng: Rng) -> Offers {
   proved require bracelet.age() < last_age
   claim favor_new_words(result, bracelet, found)
+  claim any score_letters(scored_on, known, _) returned scores {
+    scored_on == bracelet
+      and known == found
+      and result == best_three(scores).map(chosen => chosen.letter)
+  }
 
   // So the three always differ, as their type requires.
   claim never panics except ["deep recursion"]
