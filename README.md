@@ -6,10 +6,11 @@ words that you found and that it can still spell. The page synthesizes all of it
 
 It's written in Stet, whose pages are experimental. It has only been tried in Chromium.
 
-    stet run --watch    # serves the page, and needs Node 22.15 or later
-    stet test           # runs the tests, a few of which need Chromium
-    stet prove          # proves the claims
-    stet release        # writes the site to site/dist
+    stet run --watch     # serves the page, and needs Node 22.15 or later
+    stet test            # runs the tests, a few of which need Chromium
+    stet test --scripts  # also listens to the built page, and needs Python 3.10 or later
+    stet prove           # proves the claims
+    stet release         # writes the site to site/dist
 
 ## How to play
 
@@ -26,33 +27,45 @@ a lost word back. The browser keeps your game and the length of your longest med
 
 ## The rules, and how they're checked
 
-These are proved, for calls that return:
+The proofs are about calls that return. No claim says what the page draws, or that it hands the right
+values to these rules.
 
-- Consecutive letters come from neighboring charms, or from a repeated tap on one. Every such tap is
-  accepted, up to nine letters, and a word counts as spellable exactly when it can be tapped out.
-- A word is added to your finds exactly when it's listed, spellable, new and at least three letters.
-- A birthday adds one offered charm in the chosen gap. Old charms never change order.
-- The forecast of lost words has exactly the found words that can be spelled before the charm is
-  added and not after. The same goes for words that would come back.
-- There are at most eighteen birthdays, and a game can't be finished before the last.
-- No two charms have the same pitch and voice. A spellable word's tune has one note for each letter.
-- Once the letters are scored, one that opens no word is never chosen over one that opens some.
-  Scoring them, and offering the three that were chosen, is only tested.
+| | Proved | Where the proof stops |
+|-|-|-|
+| Taps | Consecutive letters come from neighboring charms, or from a repeated tap on one. Every such tap is accepted, up to nine letters. The word is the tapped charms' letters, in order, and a word counts as spellable exactly when it can be tapped out. | The reason given for refusing a tap is only tested. |
+| Keys | A typed letter is added exactly when the longer word can be spelled, up to nine letters. Otherwise nothing changes, and the right reason is returned. | Which of two matching charms it picks is only tested. |
+| Finds | A word is added exactly when it's listed, spellable, new and at least three letters, and the game isn't finished. A game never forgets or reorders a find. A find is kept if it can be spelled now, and otherwise lost. The hidden words are exactly the listed, spellable ones that haven't been found. | The reason given for refusing a word is only tested. Nothing checks that the list is good English. |
+| Birthdays | A birthday adds one offered charm in the chosen gap, and old charms never change order. The forecast has exactly the found words that would be lost and that would come back, and counts exactly the new ones. The shortcut that it uses never rules out a word that a charm would open. | That the page lists those words before you decide is only tested. |
+| Offers | A letter's score is how many new words it opens in its best gap. The three letters drawn differ, and have the highest score times luck. On every birthday of a game, one that opens nothing is offered only if all that open something are too. | That luck varies the offers is only tested. A save's offers are trusted, if they're three different letters. |
+| The end | A game can be finished at eighteen and no sooner, and nothing changes it after that. | |
+| Tunes | No two charms have the same pitch and voice. A spellable word's tune is the chimes of charms that spell it, one for each letter, in order. | If a word has two routes, it may not be the one that you tapped. The rhythm is only tested. |
+| The medley | Apart from the harp, it's exactly the tunes of the found words that can still be spelled, each once, in the order that they were found. No two letters start together. | The harp's notes, and that each word starts a bar, are only tested. |
+| Starting over | The page only calls `start_over` after a yes in a dialog. | It relies on Stet's experimental model of a page, and doesn't rule out other code that replaces the save. |
 
-That the three offers differ is checked each time they're drawn.
+These are checked each time that a save is read, and it's proved that play never breaks them:
+
+- The bracelet has 3 to 21 charms, each with its own number. There are offers until eighteen, and
+  only then can the game be finished.
+- Each find is a listed word that the bracelet could spell at the age when it was found. None is
+  repeated, from a later age, or out of order.
+
+A save that fails gives way to a new bracelet. So **don't remove a word from words.txt,** since that
+would cost anyone who had found it their game. saved/ has a copy of the list, which `stet check`
+compares it with.
 
 These are only tested:
 
-- All that the page shows and does, including that it lists the forecast's words before you decide.
-  One test plays all eighteen years, and compares each warning with what then happens.
-- The counts of hidden words, and of the words that a charm would open.
-- Which notes a tune has, and that the medley has just the words that lasted, in order.
-- That chimes are in tune. Web Audio is run in Chromium, but no test listens to what comes out.
-- Saving, damaged saves, two tabs on one game, and the layout on a phone.
+- All else that the page shows and does. One test plays all eighteen years, and compares each warning
+  with what then happens, and the medley with the words that are left.
+- What comes out of the speaker. test/speaker.py records the built page's Web Audio, on a clock that
+  the test moves. It checks each note's pitch and time, that a tap cuts a tune short, and that a muted
+  page is silent, echo and all. No test uses a real sound device.
+- Saving, two tabs on one game, and the layout on a phone. If two tabs save within a few milliseconds
+  of each other, one change may be lost, since a browser has no lock on its storage.
 
 ## The code
 
-It's all in site/src.
+It's all in site/src, apart from the speaker's test in test/.
 
 | Part | Files |
 |-|-|
