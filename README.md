@@ -50,8 +50,8 @@ These are checked each time that a save is read, and it's proved that play never
   repeated, from a later age, or out of order.
 
 A save that fails gives way to a new bracelet. So **don't remove a word from words.txt,** since that
-would cost anyone who had found it their game. saved/ has a copy of the list, which `stet check`
-compares it with.
+would cost anyone who had found it their game. saved/ has a copy of the list, and `stet check` stops
+at any change to its words. If you've only added some, run the `stet accept … Game:same` that it prints.
 
 These are only tested:
 
