@@ -46,3 +46,15 @@ test "muting outlasts a reload" {
   tab.click("Turn the sound on")
   expect Speaker.set_muted.calls[2].args.is_muted == false
 }
+
+test "a tap counts even if the tune rings that charm while it's held down" {
+  set_time_limit(120s)
+  tab = open_game(game_with("tea"))
+  tab.set_reduced_motion(true)
+  spell(tab, "ate")
+  tab.hover("T sun")
+  tab.pointer_down()
+  wait(400ms)
+  tab.pointer_up()
+  expect shown(tab, ".letters") == "T"
+}
