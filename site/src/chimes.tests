@@ -1,5 +1,5 @@
 import test_tabs { wait }
-import ./helpers { game_with }
+import ./helpers { finished, game_with }
 import ./page_helpers { SilentSpeaker, last_pitches, open_game, shown, spell }
 
 with test_tabs, Speaker = SilentSpeaker {}
@@ -57,4 +57,23 @@ test "a tap counts even if the tune rings that charm while it's held down" {
   wait(400ms)
   tab.pointer_up()
   expect shown(tab, ".letters") == "T"
+}
+
+test "every charm, word and blank answers a press that's held through a whole tune" {
+  set_time_limit(120s)
+  (saved, pressed) = each(
+    (game_with("tea", "ate eat tat tea"), ["EAT", "Hint for a word of 3 letters"]),
+    (finished(game_with("teaqqqqqqqqqqqqqqqqqq", "tea tee")), ["TEE", "Play the medley"]),
+  )
+  tab = open_game(saved)
+  tab.set_reduced_motion(true)
+  for target in ["T sun", "E heart", "A star", "TEA", pressed[0], pressed[1]] {
+    tab.click("TEA")
+    played = Speaker.play.calls.size
+    tab.hover(target)
+    tab.pointer_down()
+    wait(2s)
+    tab.pointer_up()
+    expect (target, Speaker.play.calls.size) == (target, played + 1)
+  }
 }

@@ -14,3 +14,8 @@ pub fn game_with(letters: Str, found: Str = "") -> Game {
   for word in found.words() { expect played.ring(word) == :fresh }
   played
 }
+
+pub fn finished(take played: Game) -> Game {
+  played.finish()
+  played
+}
