@@ -35,7 +35,17 @@
   .charm:enabled:hover { scale: 1.07; }
 }
 
-.swing { position: relative; display: block; transform-origin: 50% -5%; animation: swing 1.4s ease-in-out; }
+/* Each strike replaces the swing, and a browser drops a click whose target has gone. So this square
+   takes the presses in its place. */
+.charm::before { content: ""; position: absolute; inset: 0; }
+
+.swing {
+  position: relative;
+  display: block;
+  transform-origin: 50% -5%;
+  animation: swing 1.4s ease-in-out;
+  pointer-events: none;
+}
 
 @keyframes swing {
   10% { rotate: 13deg; }
