@@ -78,3 +78,11 @@ test "the middle of the bracelet counts down the words that are left" {
   wait(2s)
   expect shown(tab, ".prompt") == "No words are hiding. Time for cake!"
 }
+
+test "a typed letter carries on from the charm that was tapped" {
+  tab = open_game(game_with("teaxteny"))
+  tab.click("T cloud")
+  tab.press("e")
+  tab.click("N fish")
+  expect shown(tab, ".letters") == "TEN"
+}
