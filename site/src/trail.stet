@@ -59,6 +59,13 @@ pub fn Trail.type_letter(edit self, letter: u8) -> Step {
   claim (result == :no_such_charm)
     == (typed.size <= 9 and every charm in @bracelet.charms { charm.letter != letter })
 
+  // The earlier letters stay on their charms, if a tap could have added this one.
+  spec is_near = any place, charm in (old @bracelet).charms {
+    charm.letter == letter and (old self).can_reach(place)
+  }
+
+  claim if is_near { @places.starts_with(old @places) }
+
   proof spelling_follows_the_chain(@bracelet, typed)
   if @places.size >= longest_word { return :too_long }
   if not @bracelet.can_spell([letter]) { return :no_such_charm }
