@@ -50,7 +50,7 @@ pub fn Trail.tap(edit self, place: Int) -> Step {
   :taken
 }
 
-// A key doesn't say which of two matching charms is meant, so the earlier letters may move too.
+// A key doesn't say which of two matching charms is meant, so the word moves if it has to.
 pub fn Trail.type_letter(edit self, letter: u8) -> Step {
   spec typed = old @letters() + [letter]
   claim (result == :taken) == (typed.size <= 9 and @bracelet.can_spell(typed))
@@ -72,7 +72,14 @@ pub fn Trail.type_letter(edit self, letter: u8) -> Step {
 
   var longer = @word().into_bytes()
   longer.push(letter)
-  @places = @bracelet.route(longer) else return :too_far
+  route = @bracelet.route(longer) else return :too_far
+  if not route.starts_with(@places) {
+    for place, charm in @bracelet.charms {
+      if charm.letter == letter and @can_reach(place) { return @tap(place) }
+    }
+  }
+
+  @places = route
   :taken
 }
 
