@@ -77,3 +77,10 @@ test "every charm, word and blank answers a press that's held through a whole tu
     expect (target, Speaker.play.calls.size) == (target, played + 1)
   }
 }
+
+test "a word that has two routes rings the one that was tapped" {
+  tab = open_game(game_with("teaxteay"))
+  for charm in ["T cloud", "E bear", "A fish"] { tab.click(charm) }
+  tab.click("Ring it")
+  expect last_pitches() == [74, 84, 67]
+}
