@@ -1,4 +1,4 @@
-import test_tabs { wait }
+import test_tabs { css, wait }
 import ./helpers { finished, game_with }
 import ./page_helpers { SilentSpeaker, last_pitches, open_game, shown, spell }
 
@@ -83,4 +83,26 @@ test "a word that has two routes rings the one that was tapped" {
   for charm in ["T cloud", "E bear", "A fish"] { tab.click(charm) }
   tab.click("Ring it")
   expect last_pitches() == [74, 84, 67]
+}
+
+test "however a word is tapped or typed, new or known, its tune repeats the chimes just heard" {
+  set_time_limit(120s)
+  tab = open_game(game_with("teetxtee"))
+  is_last_typed = each(false, true)
+  routes = [[0, 1, 1], [0, 1, 2], [0, 7, 6], [0, 7, 7], [3, 2, 1], [3, 2, 2], [5, 6, 6], [5, 6, 7]]
+  for route in reverse routes {
+    var heard = List<Int>()
+    for at, place in route {
+      if at == 2 and is_last_typed {
+        tab.press("e")
+      } else {
+        tab.click(css(".charm:nth-of-type({place + 1})"))
+      }
+
+      heard.append(last_pitches())
+    }
+
+    tab.click("Ring it")
+    expect shown(tab, ".rung") == "TEE" and last_pitches() == heard
+  }
 }
