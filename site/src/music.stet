@@ -68,10 +68,17 @@ pub fn tune(bracelet: Bracelet, word: Str, start: Int = 0) -> List<Note> {
   claim if bracelet.can_spell(word) { is_tune(bracelet, word, result) }
   claim are_one_at_a_time(result) and every note in result { note.beat >= start }
 
-  // If there are several routes, it's the one that the page lights up.
+  // If there are several routes, it's the one that the medley lights up.
   claim if bracelet.route(word) is some(route) { rings_route(bracelet, word, route, result) }
 
   route = bracelet.route(word) else return []
+  tune_along(bracelet, word, route, start: start)
+}
+
+pub fn tune_along(bracelet: Bracelet, word: Str, route: [Int], start: Int = 0) -> List<Note> {
+  require route.size == word.size
+  claim if is_route(bracelet, word, route) { rings_route(bracelet, word, route, result) }
+
   beats = rhythm(route.size)
   List.filled_by(route.size, index => {
     serial = bracelet.charms[route[index]].serial

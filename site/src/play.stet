@@ -87,12 +87,19 @@ pub fn step_back() {
 }
 
 pub fn ring() {
-  word = @taps.word()
+  tapped = copy @taps
+  word = tapped.word()
   if word.is_empty() { return }
 
   verdict = @saved.change(it => it.ring(word))
   if verdict != :too_short { clear() }
-  if verdict is :fresh | :known { play_word(word) } else { chimes.refuse() }
+  if verdict is :fresh | :known {
+    @last_rung = word
+    chimes.perform(music.tune_along(tapped.bracelet, word, tapped.places))
+  } else {
+    chimes.refuse()
+  }
+
   @notice = describe(verdict, word.upper_ascii())
 }
 
