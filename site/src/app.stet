@@ -12,7 +12,7 @@ import ./spelling { SpellingStage }
 
 with Speaker = WebSpeaker {}
 
-claim before play.start_over() { dialog.confirm returned true }
+claim before play.start_over(_) { dialog.confirm returned true }
 
 view Page() {
   <div class="page dark" on.keydown={press(event)}>

@@ -27,6 +27,7 @@ pub view MedleyStage() {
     <Middle>
       <div class="billing">
         if chimes.cue is some(cue) { <Lyric cue={cue}/> } else { <Tally/> }
+        <p role="status">{play.notice}</p>
       </div>
       if play.is_medley_playing {
         <button class="ghost" on.click={chimes.stop()}>

@@ -60,8 +60,7 @@ pub fn pick_gap(gap: Int) {
 pub fn confirm() {
   chosen = copy @plan else return
   leave()
-  play.add_charm(chosen.letter, chosen.gap)
-  cheer()
+  if play.add_charm(chosen.letter, chosen.gap) { cheer() }
 }
 
 // Confetti falls while this runs.

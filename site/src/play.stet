@@ -116,19 +116,32 @@ pub fn hint(word: Str) {
   chimes.perform(music.tune(@current.bracelet, word).map(note => Note { ..note, cue: none }))
 }
 
-pub fn add_charm(letter: Letter, gap: Int) {
-  // The warning was about this game, and another tab may have just saved a different one.
-  seen = copy @current
-  is_added = @saved.change(it => it == seen and it.celebrate(letter, gap))
-  clear()
-  if is_added { chimes.perform(music.birthday_song()) }
+// The player decided about the game that they saw, and another tab may have saved a different one.
+fn change_as_seen(seen: Game, make_change: pure fn(edit Game)) -> Bool {
+  is_as_seen = @saved.change(it => {
+    if it != seen { return false }
+    make_change(edit it)
+    true
+  })
+
+  interrupt()
+  show_stage()
+  if not is_as_seen { @notice = "Another tab changed the game. Look, and try again." }
+  is_as_seen
 }
 
-pub fn finish() {
-  @saved.change(it => it.finish())
+pub fn add_charm(letter: Letter, gap: Int) -> Bool {
+  seen = copy @current
+  is_added = change_as_seen(seen, it => {
+    if not it.celebrate(letter, gap) { panic("A birthday only shows charms that can be added.") }
+  })
 
-  // Another tab may have started over while this one was asking.
-  if not @current.is_finished { return }
+  if is_added { chimes.perform(music.birthday_song()) }
+  is_added
+}
+
+pub fn finish(seen: Game) {
+  if not change_as_seen(seen, it => it.finish()) { return }
   words = @kept.size
   @record.change(it => it = max(it, words))
   play_medley()
@@ -140,11 +153,9 @@ pub fn play_medley() {
   show_stage()
 }
 
-pub fn start_over() {
-  interrupt()
-  @hints = Map()
-  @saved.set(random_game())
-  show_stage()
+pub fn start_over(seen: Game) {
+  fresh = random_game()
+  if change_as_seen(seen, it => it = copy fresh) { @hints = Map() }
 }
 
 // On a phone, the buttons that move the game on are well below the bracelet.

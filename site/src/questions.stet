@@ -4,6 +4,7 @@ import ./party
 import ./play
 
 pub fn ask_to_start_over() {
+  seen = copy play.current
   is_sure = await dialog.confirm(
     "Begin a new bracelet?",
     detail: "This one and its words will be gone.",
@@ -13,11 +14,12 @@ pub fn ask_to_start_over() {
   )
   if not is_sure { return }
   party.leave()
-  play.start_over()
+  play.start_over(seen)
 }
 
 pub fn ask_to_finish() {
-  if play.hidden.is_empty() { return play.finish() }
+  seen = copy play.current
+  if play.hidden.is_empty() { return play.finish(seen) }
 
   is_sure = await dialog.confirm(
     "Close the clasp for good?",
@@ -25,5 +27,5 @@ pub fn ask_to_finish() {
     accept: "Close it",
     decline: "Keep looking",
   )
-  if is_sure { play.finish() }
+  if is_sure { play.finish(seen) }
 }
