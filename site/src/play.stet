@@ -126,7 +126,10 @@ fn change_as_seen(seen: Game, make_change: pure fn(edit Game)) -> Bool {
 
   interrupt()
   show_stage()
-  if not is_as_seen { @notice = "Another tab changed the game. Look, and try again." }
+  if not is_as_seen {
+    @notice = "Another tab changed the game. Look, and try again."
+  }
+
   is_as_seen
 }
 

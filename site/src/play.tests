@@ -1,3 +1,4 @@
+import json
 import test_tabs { css, open_tab }
 import ./dictionary
 import ./helpers { game_with, strung }
@@ -71,4 +72,11 @@ test "closing the clasp leaves alone a bracelet that another tab has begun meanw
 test "random clicks and reloads never break the page" {
   set_time_limit(240s)
   open_tab("/").run_random_steps(200)
+}
+
+test "a hint doesn't carry over to a game that another tab has begun" {
+  tab = open_game(game_with("tea", "ate eat tat tea"))
+  tab.click("Hint for a word of 3 letters")
+  tab.store(:local, "game", json.encode(Game.starting_with(strung("tea"), 2)))
+  expect shown(tab, ".hiding li") == "••• ••• ••• ••• •••"
 }
