@@ -80,3 +80,28 @@ test "a hint doesn't carry over to a game that another tab has begun" {
   tab.store(:local, "game", json.encode(Game.starting_with(strung("tea"), 2)))
   expect shown(tab, ".hiding li") == "••• ••• ••• ••• •••"
 }
+
+test "whatever a tab was doing, it shows another tab's new game just as a fresh tab would" {
+  set_time_limit(120s)
+  tab = open_game(game_with("tea", "ate eat tat tea"))
+  clicks = each<List<Text>>(
+    ["Turn one", css(".offer:first-child"), css("[data-gap='0']")],
+    ["Hint for a word of 3 letters"],
+    ["T sun", "Ring it"],
+    ["TEA"],
+  )
+  for target in clicks { tab.click(target) }
+
+  tab.store(:local, "game", json.encode(Game.starting_with(strung(each("tea", "set")), 2)))
+  expect tab.screen() == open_tab("/").screen()
+}
+
+test "a word that another tab finds leaves this tab's birthday and hints, and joins its warning" {
+  tab = open_game(game_with("tea", "ate eat tat"))
+  for target in [css(".hiding li:last-child button"), "Turn one"] { tab.click(target) }
+  for target in [".offer:first-child", "[data-gap='1']"] { tab.click(css(target)) }
+  spell(open_tab("/"), "tea")
+  expect shown(tab, ".lost li") == "EAT TEA"
+  tab.click("Not yet")
+  expect shown(tab, ".hiding li") == "T••"
+}
