@@ -50,7 +50,7 @@ view HiddenWords() {
 }
 
 view Blank(word: Str) {
-  known = word.first_bytes(play.hints.get(word) else 0).upper_ascii()
+  known = word.first_bytes(play.uncovered(word)).upper_ascii()
   start = if known.is_empty() { "" } else { " that starts with {known}" }
 
   <button

@@ -42,6 +42,8 @@ pub type Game {
   claim every method {
     if old @is_finished { identical(self, old self) }
   }
+  // The seed tells one game from another.
+  claim every method { @seed == old @seed }
   // A find is never forgotten, changed or moved.
   claim every method { @finds.starts_with(old @finds) }
   // The offers are drawn a year ahead, and are as good on the day, whatever is found meanwhile.

@@ -29,8 +29,8 @@ pub var last_rung = ""
 
 pub live is_medley_playing = chimes.perform.running and @last_rung.is_empty()
 
-// This counts the letters that have been uncovered in each hidden word.
-pub var hints = Map<Text, Int>()
+// This counts the letters that have been uncovered, by the game's seed and the hidden word.
+var hints = Map<(u32, Text), Int>()
 
 fn random_game() -> Game { Game(u32(Random.below(1_000_000_000))) }
 
@@ -109,9 +109,11 @@ pub fn play_word(word: Str) {
   chimes.perform(music.tune(@current.bracelet, word))
 }
 
+pub fn uncovered(word: Str) -> Int { @hints.get((@current.seed, word)) else 0 }
+
 // The last letter is never shown, but the tune gives it away to a good ear.
 pub fn hint(word: Str) {
-  @hints[word] = min((@hints.get(word) else 0) + 1, word.size - 1)
+  @hints[(@current.seed, word)] = min(uncovered(word) + 1, word.size - 1)
   clear()
   chimes.perform(music.tune(@current.bracelet, word).map(note => Note { ..note, cue: none }))
 }
@@ -158,7 +160,7 @@ pub fn play_medley() {
 
 pub fn start_over(seen: Game) {
   fresh = random_game()
-  if change_as_seen(seen, it => it = copy fresh) { @hints = Map() }
+  _ = change_as_seen(seen, it => it = copy fresh)
 }
 
 // On a phone, the buttons that move the game on are well below the bracelet.
