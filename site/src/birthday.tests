@@ -124,3 +124,10 @@ test "while a charm is being tried, each marker stays between its own two neighb
   (bottom, left) = (tab.bounding_box("E heart"), tab.bounding_box("A star"))
   expect left.x < marker.x < bottom.x and left.y < marker.y < bottom.y
 }
+
+test "the last birthday doesn't promise a later charm" {
+  tab = open_game(offering("qxz", game_with("q".repeat(20))))
+  tab.click("Turn eighteen")
+  try_charm(tab, 0, 0)
+  expect shown(tab, ".hiding p") == "None, and this is your last charm."
+}
