@@ -125,9 +125,16 @@ test "while a charm is being tried, each marker stays between its own two neighb
   expect left.x < marker.x < bottom.x and left.y < marker.y < bottom.y
 }
 
-test "the last birthday doesn't promise a later charm" {
-  tab = open_game(offering("qxz", game_with("q".repeat(20))))
-  tab.click("Turn eighteen")
+test "the card speaks of a later charm exactly when another birthday follows" {
+  set_time_limit(120s)
+  tab = open_game(offering("qxz", game_with("q".repeat(each(3..=20)))))
+  tab.click(css("footer .primary"))
   try_charm(tab, 0, 0)
-  expect shown(tab, ".hiding p") == "None, and this is your last charm."
+  advice = shown(tab, ".hiding p")
+  tab.click("Add the charm")
+  if tab.is_visible("Close the clasp and listen") {
+    expect advice == "None, and this is your last charm."
+  } else {
+    expect advice == "None yet, though a later charm might use it."
+  }
 }
