@@ -1,5 +1,6 @@
 // The card beside the bracelet on a birthday, which says what a charm would do before it's added.
 import ./birthday { neighbors }
+import ./bracelet { last_age }
 import ./charm_art { capital }
 import ./party { Plan }
 import ./play
@@ -47,6 +48,11 @@ view Guide() {
 
 view Consequences(plan: Plan) {
   forecast = plan.forecast
+  if_nothing_opens = if play.current.age() + 1 < last_age {
+    "None yet, though a later charm might use it."
+  } else {
+    "None, and this is your last charm."
+  }
 
   <WordList
     class="lost"
@@ -65,7 +71,7 @@ view Consequences(plan: Plan) {
     class="hiding"
     title="New words to find"
     count={forecast.opened}
-    when_empty="None yet, though a later charm might use it."
+    when_empty={if_nothing_opens}
   >
     for _ in 0..forecast.opened { <li class="tag" aria-hidden="true">"?"</li> }
   </WordList>
