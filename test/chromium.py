@@ -6,6 +6,7 @@ import http.server
 import json
 import os
 import shutil
+import signal
 import subprocess
 import tempfile
 import threading
@@ -33,28 +34,37 @@ class QuietHandler(http.server.SimpleHTTPRequestHandler):
         pass
 
 
-@contextlib.contextmanager
-def launch(site):
+def serve(site):
     handler = functools.partial(QuietHandler, directory=site)
     server = http.server.ThreadingHTTPServer(("127.0.0.1", 0), handler)
     threading.Thread(target=server.serve_forever, daemon=True).start()
-    with tempfile.TemporaryDirectory(ignore_cleanup_errors=True) as profile:
-        flags = ["--headless", "--remote-debugging-pipe", "--disable-background-networking"]
-        if os.geteuid() == 0:
-            flags.append("--no-sandbox")  # Chromium has none for root.
+    return f"http://127.0.0.1:{server.server_port}/"
 
-        # Chromium reads its commands from descriptor 3, and answers on 4.
-        process = subprocess.Popen(
-            ["sh", "-c", 'exec "$@" 3<&0 4>&1 >/dev/null 2>&1', "sh", locate(), *flags]
-            + [f"--user-data-dir={profile}"],
-            stdin=subprocess.PIPE,
-            stdout=subprocess.PIPE,
-        )
-        try:
-            yield Browser(process, f"http://127.0.0.1:{server.server_port}/")
-        finally:
-            process.terminate()
-            process.wait()
+
+def new_disk():
+    return tempfile.TemporaryDirectory(ignore_cleanup_errors=True)
+
+
+@contextlib.contextmanager
+def launch(address, disk):
+    """At the end of the block, Chromium is killed with no chance to save anything."""
+    flags = ["--headless", "--remote-debugging-pipe", "--disable-background-networking"]
+    if os.geteuid() == 0:
+        flags.append("--no-sandbox")  # Chromium has none for root.
+
+    # Chromium reads its commands from descriptor 3, and answers on 4.
+    process = subprocess.Popen(
+        ["sh", "-c", 'exec "$@" 3<&0 4>&1 >/dev/null 2>&1', "sh", locate(), *flags]
+        + [f"--user-data-dir={disk}"],
+        stdin=subprocess.PIPE,
+        stdout=subprocess.PIPE,
+        start_new_session=True,
+    )
+    try:
+        yield Browser(process, address)
+    finally:
+        os.killpg(process.pid, signal.SIGKILL)
+        process.wait()
 
 
 class Browser:
@@ -91,12 +101,16 @@ class Browser:
 
 
 class Tab:
-    """Tabs that have the same profile share their storage. `prelude` runs before each load."""
+    """Tabs that have the same profile share their storage, and only the profile None is on disk.
+
+    `prelude` runs before each load.
+    """
 
     def __init__(self, browser, profile, prelude):
         self.browser = browser
         self.profile = profile
-        target = browser.send("Target.createTarget", url="about:blank", browserContextId=profile)
+        context = {"browserContextId": profile} if profile else {}
+        target = browser.send("Target.createTarget", url="about:blank", **context)
         self.session = browser.send("Target.attachToTarget", flatten=True, **target)["sessionId"]
         browser.send("Page.enable", self.session)
         browser.send("Page.addScriptToEvaluateOnNewDocument", self.session, source=prelude)

@@ -133,7 +133,8 @@ def main():
 
     signal.signal(signal.SIGALRM, lambda *_: sys.exit("This took too long."))
     signal.alarm(300)
-    with chromium.launch(os.environ["SITE"]) as browser:
+    address = chromium.serve(os.environ["SITE"])
+    with chromium.new_disk() as disk, chromium.launch(address, disk) as browser:
         for name, test in globals().items():
             if name.startswith("test_"):
                 print(name, flush=True)
