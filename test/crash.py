@@ -1,5 +1,5 @@
 #!/usr/bin/env -S python3 -B
-"""Kills the browser soon after a move, and checks that the move is still there."""
+"""Kills the browser soon after each kind of move, and checks that the move is still there."""
 
 import json
 import os
@@ -10,7 +10,13 @@ from pathlib import Path
 
 import chromium
 
-READ_PAPER = "() => document.querySelector('.paper')?.textContent ?? ''"
+READ_GAME = """() =>
+  [...document.querySelectorAll(".charm, .paper")].map((part) => part.textContent).join(" ")"""
+
+CLICK_FIRST = """async (selector) => {
+  while (!document.querySelector(selector)) await new Promise((resolve) => setTimeout(resolve, 20));
+  document.querySelector(selector).click();
+}"""
 
 # A read waits for the writes before it, so a slow disk doesn't fail the test.
 FINISH_WRITES = """async () => {
@@ -25,29 +31,57 @@ FINISH_WRITES = """async () => {
 }"""
 
 
-def expect_on_paper(tab, text):
+def expect_shown(tab, text):
     deadline = time.monotonic() + 20
-    while text not in (paper := tab.call(READ_PAPER)):
-        assert time.monotonic() < deadline, f"{text!r} isn't in {paper!r}."
+    while text not in (shown := tab.call(READ_GAME)):
+        assert time.monotonic() < deadline, f"{text!r} isn't in {shown!r}."
         time.sleep(0.05)
 
 
-def play_and_crash(address, disk, letters, clicks):
-    charms = [{"serial": i, "letter": ord(letter)} for i, letter in enumerate(letters)]
-    offers = None if len(letters) == 21 else list(b"qxz")
-    game = json.dumps({"seed": 1, "bracelet": {"charms": charms}, "offers": offers})
-    with chromium.launch(address, disk) as browser:
-        tab = chromium.Tab(browser, None, f"localStorage.game = {json.dumps(game)};")
-        tab.click(*clicks)
-        time.sleep(2)
-        tab.call(FINISH_WRITES)
+def find_a_word(tab):
+    tab.click("T sun", "E heart", "A star", "Ring it")
 
 
-def test_a_word_outlasts_a_crash(address):
-    with chromium.new_disk() as disk:
-        play_and_crash(address, disk, "tea", ["T sun", "E heart", "A star", "Ring it"])
+def have_a_birthday(tab):
+    for selector in (".sticky .primary", ".offer", ".gap"):
+        tab.call(CLICK_FIRST, selector)
+    tab.click("Add the charm")
+
+
+def close_the_clasp(tab):
+    tab.click("Close the clasp and listen", "Close it")
+
+
+def start_over(tab):
+    tab.click("Start over", "Begin again")
+
+
+def test_every_move_outlasts_a_crash(address, disk):
+    charms = [{"serial": i, "letter": letter} for i, letter in enumerate(b"tea" + b"q" * 17)]
+    charms.insert(0, charms.pop())  # So the first gap doesn't part TEA.
+    game = json.dumps({"seed": 1, "bracelet": {"charms": charms}, "offers": list(b"qxz")})
+    prelude = f"localStorage.game ??= {json.dumps(game)};"
+    shown = ""
+    for move in (find_a_word, have_a_birthday, close_the_clasp, start_over):
         with chromium.launch(address, disk) as browser:
-            expect_on_paper(chromium.Tab(browser, None, ""), "TEA")
+            tab = chromium.Tab(browser, None, prelude)
+            expect_shown(tab, shown)
+            print(move.__name__, flush=True)
+            move(tab)
+            time.sleep(2)
+            tab.call(FINISH_WRITES)
+            shown = tab.call(READ_GAME)
+
+    # The record only shows at the end of a game that falls short of it.
+    with chromium.launch(address, disk) as browser:
+        tab = chromium.Tab(browser, None, "")
+        expect_shown(tab, shown)
+        for _ in range(18):
+            have_a_birthday(tab)
+        tab.click("Close the clasp and listen")
+        if "Stuck?" in tab.call(READ_GAME):
+            tab.click("Close it")
+        expect_shown(tab, "Your longest medley had 1 word.")
 
 
 def main():
@@ -57,7 +91,8 @@ def main():
 
     signal.signal(signal.SIGALRM, lambda *_: sys.exit("This took too long."))
     signal.alarm(300)
-    test_a_word_outlasts_a_crash(chromium.serve(os.environ["SITE"]))
+    with chromium.new_disk() as disk:
+        test_every_move_outlasts_a_crash(chromium.serve(os.environ["SITE"]), disk)
 
 
 if __name__ == "__main__":
