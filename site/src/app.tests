@@ -29,13 +29,13 @@ test "a half-spelled word is dropped if another tab changes the bracelet" {
   set_time_limit(120s)
   tab = open_game(game_with("stare"))
   type_letters(tab, "re")
-  tab.store(:local, "game", json.encode(game_with("top")))
+  tab.store(:unsent, "game", json.encode(game_with("top")))
   expect shown(tab, ".charm") == "T O P" and shown(tab, ".letters") == ""
 }
 
 test "a damaged save gives way to a new bracelet" {
   tab = open_game(game_with("stare"))
-  tab.store(:local, "game", "nonsense")
+  tab.store(:unsent, "game", "nonsense")
   tab.reload()
   expect tab.count(css(".charm")) == 3
 }
@@ -47,15 +47,15 @@ test "a save with an impossible find gives way to a new bracelet, and is set asi
   expect shown(tab, ".kept li, .lost li") == "STAR"
 
   damaged = json.encode(played).replace(good, bad)
-  tab.store(:local, "game", damaged)
+  tab.store(:unsent, "game", damaged)
   tab.reload()
   expect tab.count(css(".charm")) == 3 and shown(tab, ".kept li, .lost li") == ""
-  expect tab.stored(:local, "game") == damaged
+  expect tab.stored(:unsent, "game") == damaged
 
   // It stays where it is until the player saves something over it.
   tab.click("Start over")
   tab.click("Begin again")
-  expect tab.stored(:local, "game.unread") == damaged
+  expect tab.stored(:unsent, "game.unread") == damaged
 }
 
 test "on a phone, the page fits and no charm is under the buttons" {

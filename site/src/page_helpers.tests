@@ -1,13 +1,13 @@
 import json
-import test_tabs { BrowserTab, css, open_blank_tab }
+import test_tabs { BrowserTab, css, open_tab }
 import ./game { Game }
 import ./music { Note }
 import ./speaker { Speaker }
 
 pub fn open_game(saved: Game) -> BrowserTab {
-  tab = open_blank_tab()
-  tab.store(:local, "game", json.encode(saved))
-  tab.visit("/")
+  tab = open_tab("/")
+  tab.store(:unsent, "game", json.encode(saved))
+  tab.reload()
   tab
 }
 

@@ -4,7 +4,8 @@ import ./chimes
 import ./game { Forecast }
 import ./play
 
-// A choice is only good for the game and bracelet that it was made on, which another tab may change.
+// A choice is only good for the game and bracelet that it was made on, which another tab may
+// change.
 data Choice { seed: u32, bracelet: Bracelet, offer: Int? = none, gap: Int? = none }
 
 // An offer has a forecast for each gap.

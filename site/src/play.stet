@@ -8,14 +8,19 @@ import ./music { Note }
 import ./trail { Step, Trail }
 
 var first_game = random_game()
-live saved = storage.slot("game", @first_game, on.outside_change: interrupt())
+
+// Only the area :unsent outlasts a crash. Until a move is saved there, the game comes from :local,
+// which has a new player's first bracelet, or whatever an earlier release saved.
+live first_save = storage.slot("game", @first_game, on.outside_change: interrupt())
+live saved = storage.slot("game", @first_save.value, area: :unsent, on.outside_change: interrupt())
 
 pub live current = @saved.value
 pub live kept = @current.kept()
 pub live lost = @current.lost()
 pub live hidden = @current.hidden()
 
-live record = storage.slot("longest-medley", 0)
+live first_record = storage.slot("longest-medley", 0)
+live record = storage.slot("longest-medley", @first_record.value, area: :unsent)
 pub live longest_medley = @record.value
 
 var begun: Trail? = none
@@ -36,7 +41,7 @@ fn random_game() -> Game { Game(u32(Random.below(1_000_000_000))) }
 
 // Without this, a reload before the first word would bring different charms.
 task keep_first_game {
-  if @saved.found is none { @saved.set(@first_game) }
+  if @first_save.found is none and not @first_save.is_unreadable { @first_save.set(@first_game) }
 }
 
 pub fn clear() {

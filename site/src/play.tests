@@ -1,5 +1,5 @@
 import json
-import test_tabs { css, open_tab }
+import test_tabs { css, open_blank_tab, open_tab }
 import ./dictionary
 import ./helpers { game_with, strung }
 import ./page_helpers { SilentSpeaker, last_pitches, open_game, shown, spell, type_letters }
@@ -77,7 +77,7 @@ test "random clicks and reloads never break the page" {
 test "a hint doesn't carry over to a game that another tab has begun" {
   tab = open_game(game_with("tea", "ate eat tat tea"))
   tab.click("Hint for a word of 3 letters")
-  tab.store(:local, "game", json.encode(Game.starting_with(strung("tea"), 2)))
+  tab.store(:unsent, "game", json.encode(Game.starting_with(strung("tea"), 2)))
   expect shown(tab, ".hiding li") == "••• ••• ••• ••• •••"
 }
 
@@ -92,7 +92,7 @@ test "whatever a tab was doing, it shows another tab's new game just as a fresh 
   )
   for target in clicks { tab.click(target) }
 
-  tab.store(:local, "game", json.encode(Game.starting_with(strung(each("tea", "set")), 2)))
+  tab.store(:unsent, "game", json.encode(Game.starting_with(strung(each("tea", "set")), 2)))
   expect tab.screen() == open_tab("/").screen()
 }
 
@@ -104,4 +104,33 @@ test "a word that another tab finds leaves this tab's birthday and hints, and jo
   expect shown(tab, ".lost li") == "EAT TEA"
   tab.click("Not yet")
   expect shown(tab, ".hiding li") == "T••"
+}
+
+test "a game and a record that an earlier release saved are carried on, and don't come back" {
+  tab = open_blank_tab()
+  tab.store(:local, "game", json.encode(game_with("teaqqqqqqqqqqqqqqqqqq", "tea")))
+  tab.store(:local, "longest-medley", "7")
+  tab.visit("/")
+  spell(tab, "tee")
+  tab.click("Close the clasp and listen")
+  tab.reload()
+  expect shown(tab, ".kept li") == "TEA TEE" and tab.is_visible("Your longest medley had 7 words.")
+  tab.click("Begin a new bracelet")
+  tab.click("Begin again")
+  tab.reload()
+  expect shown(tab, "h2") == "Newborn"
+}
+
+test "play goes on while storage is full, and is all saved once there's room" {
+  tab = open_game(game_with("stare"))
+  tab.set_storage_full(true)
+  spell(tab, "star")
+  tab.click("Turn three")
+  for target in [".offer:first-child", "[data-gap='4']"] { tab.click(css(target)) }
+  tab.click("Add the charm")
+  expect tab.is_visible("Your changes couldn't be saved on this device.")
+  tab.set_storage_full(false)
+  spell(tab, "rats")
+  tab.reload()
+  expect shown(tab, "h2, .kept li") == "Three RATS STAR"
 }

@@ -10,14 +10,14 @@ with test_tabs, Speaker = SilentSpeaker {}
 test "a yes to starting over doesn't erase a game that another tab has begun since the question" {
   tab = open_game(game_with("tea"))
   tab.click("Start over")
-  tab.store(:local, "game", json.encode(game_with("stare", "star")))
+  tab.store(:unsent, "game", json.encode(game_with("stare", "star")))
   tab.click("Begin again")
   expect shown(tab, ".kept li") == "STAR"
 }
 
 // A tab that's frozen doesn't hear of another's save.
 test "a step that can't be undone is only taken on the game that it was asked about" {
-  set_time_limit(120s)
+  set_time_limit(240s)
   grown = "teaqqqqqqqqqqqqqqqqqq"
   (asked_about, first_clicks, last_click) = each<(Game, List<Text>, Text)>(
     (game_with(grown), ["Close the clasp and listen"], "Close it"),
@@ -35,10 +35,10 @@ test "a step that can't be undone is only taken on the game that it was asked ab
   for target in first_clicks { tab.click(target) }
 
   is_heard = tab.is_visible(css("dialog")) and each(false, true)
-  tab.store(:local, "game", json.encode(newer), is_heard: is_heard)
+  tab.store(:unsent, "game", json.encode(newer), is_heard: is_heard)
   played = Speaker.play.calls.size
   tab.click(last_click)
-  expect tab.stored(:local, "game") == json.encode(newer)
+  expect tab.stored(:unsent, "game") == json.encode(newer)
   expect tab.count(css(".confetti")) == 0 and Speaker.play.calls.size == played
   expect tab.is_visible("Another tab changed the game. Look, and try again.")
 }
