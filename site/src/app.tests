@@ -38,6 +38,7 @@ test "a damaged save gives way to a new bracelet" {
   tab.store(:unsent, "game", "nonsense")
   tab.reload()
   expect tab.count(css(".charm")) == 3
+  expect tab.has_text(css("body"), "Your saved game couldn’t be read")
 }
 
 test "a save with an impossible find gives way to a new bracelet, and is set aside" {
