@@ -134,3 +134,20 @@ test "play goes on while storage is full, and is all saved once there's room" {
   tab.reload()
   expect shown(tab, "h2, .kept li") == "Three RATS STAR"
 }
+
+test "any save that can't be read is reported, and is left alone until the player makes a move" {
+  set_time_limit(240s)
+  good = json.encode(game_with("stare", "star"))
+  bad = each("nonsense", good.replace(`"star"`, `"starest"`))
+  area = each<test_tabs.TabStorageArea>(:unsent, :local)
+  tab = open_tab("/")
+  tab.store(area, "game", bad)
+  if each(false, true) { tab.reload() }
+  for _ in 0..3 { tab.click(css(".charm:first-of-type")) }
+  tab.click("Ring it")
+  expect tab.count(css(".unreadable")) == 1 and tab.stored(area, "game") == bad
+
+  tab.click("Start over")
+  tab.click("Begin again")
+  expect tab.count(css(".unreadable")) == 0
+}
