@@ -18,6 +18,11 @@ view Page() {
   <div class="page dark" on.keydown={press(event)}>
     <Paints/>
     <Masthead/>
+    if play.is_save_unreadable {
+      <p class="unreadable" role="alert">
+        "Your saved game couldn’t be read. Try reloading, or play on to replace it with this one."
+      </p>
+    }
     <main>
       if party.is_on {
         <BirthdayStage/>

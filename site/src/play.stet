@@ -15,6 +15,10 @@ live first_save = storage.slot("game", @first_game, on.outside_change: interrupt
 live saved = storage.slot("game", @first_save.value, area: :unsent, on.outside_change: interrupt())
 
 pub live current = @saved.value
+
+pub live is_save_unreadable =
+  @saved.is_unreadable or (@saved.found is none and @first_save.is_unreadable)
+
 pub live kept = @current.kept()
 pub live lost = @current.lost()
 pub live hidden = @current.hidden()
@@ -96,7 +100,9 @@ pub fn ring() {
   word = tapped.word()
   if word.is_empty() { return }
 
-  verdict = @saved.change(it => it.ring(word))
+  // Only a find is saved, so that a slip doesn't replace a game that couldn't be read.
+  var verdict = @current.judge(word)
+  if verdict == :fresh { verdict = @saved.change(it => it.ring(word)) }
   if verdict != :too_short { clear() }
   if verdict is :fresh | :known {
     @last_rung = word
