@@ -8,9 +8,19 @@ It's written in Stet, whose pages are experimental. It has only been tried in Ch
 
     stet run --watch     # serves the page, and needs Node 22.15 or later
     stet test            # runs the tests, a few of which need Chromium
-    stet test --scripts  # also listens to the built page, and needs Python 3.10 or later
+    stet test --scripts  # also listens to the built page and crashes it, and needs Python 3.10 or later
     stet prove           # proves the claims
     stet release         # writes the site to site/dist
+
+## Questions for the owner
+
+- **Should one unlisted word cost a whole saved game?** Today it does, which can happen if a word is
+  removed, or added and then rolled back. The alternative is to drop just that word.
+- **Should a word keep the tune that it was found with?** If it has two routes, it rings as you tapped
+  it, but the diary and the medley always play the first. Keeping yours means saving each route.
+- **Should hints outlast a reload?** Today they don't.
+- **Should a save's offers be scored again?** Today they're trusted, so a save that's edited by hand
+  can offer any three letters. Scoring them again could change a waiting birthday when the list grows.
 
 ## How to play
 
@@ -24,6 +34,8 @@ It's written in Stet, whose pages are experimental. It has only been tried in Ch
 Words have three to nine letters. The list has about 10,000 and was written for this game, so it
 lacks some real words, mostly long ones. A letter can be on several charms, so a later charm can bring
 a lost word back. The browser keeps your game and the length of your longest medley, but not hints.
+If another tab changes the game while you decide to start over or close the clasp, you're told to try
+again.
 
 ## The rules, and how they're checked
 
@@ -33,14 +45,14 @@ values to these rules.
 | | Proved | Where the proof stops |
 |-|-|-|
 | Taps | Consecutive letters come from neighboring charms, or from a repeated tap on one. Every such tap is accepted, up to nine letters. The word is the tapped charms' letters, in order, and a word counts as spellable exactly when it can be tapped out. | The reason given for refusing a tap is only tested. |
-| Keys | A typed letter is added exactly when the longer word can be spelled, up to nine letters. Otherwise nothing changes, and the right reason is returned. | Which of two matching charms it picks is only tested. |
+| Keys | A typed letter is added exactly when the longer word can be spelled, up to nine letters. Otherwise nothing changes, and the right reason is returned. The earlier letters stay on their charms whenever a matching charm is in reach. | Beyond that, which of two matching charms it picks is only tested. |
 | Finds | A word is added exactly when it's listed, spellable, new and at least three letters, and the game isn't finished. A game never forgets or reorders a find. A find is kept if it can be spelled now, and otherwise lost. The hidden words are exactly the listed, spellable ones that haven't been found. | The reason given for refusing a word is only tested. Nothing checks that the list is good English. |
 | Birthdays | A birthday adds one offered charm in the chosen gap, and old charms never change order. The forecast has exactly the found words that would be lost and that would come back, and counts exactly the new ones. The shortcut that it uses never rules out a word that a charm would open. | That the page lists those words before you decide is only tested. |
 | Offers | A letter's score is how many new words it opens in its best gap. The three letters drawn differ, and have the highest score times luck. On every birthday of a game, one that opens nothing is offered only if all that open something are too. | That luck varies the offers is only tested. A save's offers are trusted, if they're three different letters. |
-| The end | A game can be finished at eighteen and no sooner, and nothing changes it after that. | |
-| Tunes | No two charms have the same pitch and voice. A spellable word's tune is the chimes of charms that spell it, one for each letter, in order. | If a word has two routes, it may not be the one that you tapped. The rhythm is only tested. |
+| The end | A game can be finished at eighteen and no sooner, and no word or birthday changes it after that. | That it's the game you were asked about is only tested. |
+| Tunes | No two charms have the same pitch and voice. A spellable word's tune is the chimes of charms that spell it, one for each letter, in order. | That a word rings on the charms that you just tapped is only tested, and so is the rhythm. |
 | The medley | Apart from the harp, it's exactly the tunes of the found words that can still be spelled, each once, in the order that they were found. No two letters start together. | The harp's notes, and that each word starts a bar, are only tested. |
-| Starting over | The page only calls `start_over` after a yes in a dialog. | It relies on Stet's experimental model of a page, and doesn't rule out other code that replaces the save. |
+| Starting over | The page only calls `start_over` after a yes in a dialog. | It relies on Stet's experimental model of a page, accepts a yes to any question, and doesn't rule out other code that replaces the save. That it only erases the game you were asked about is tested. |
 
 These are checked each time that a save is read, and it's proved that play never breaks them:
 
@@ -49,9 +61,15 @@ These are checked each time that a save is read, and it's proved that play never
 - Each find is a listed word that the bracelet could spell at the age when it was found. None is
   repeated, from a later age, or out of order.
 
-A save that fails gives way to a new bracelet. So **don't remove a word from words.txt,** since that
-would cost anyone who had found it their game. saved/ has a copy of the list, and `stet check` stops
-at any change to its words. If you've only added some, run the `stet accept … Game:same` that it prints.
+If a save fails, the page says so and shows a stand-in, whose first move replaces it. So **don't remove
+a word from words.txt,** since that would cost anyone who had found it their game. saved/ has a copy of
+the list, and `stet check` stops at any change to its words. If you've only added some, run the
+`stet accept … Game:same` that it prints.
+
+Moves and the record are saved in the storage area `:unsent`, which outlasts a crash. The stand-in
+comes from `:local`, which has the first bracelet that this browser was dealt, or the game that a
+release without `:unsent` saved. Rolling back to such a release shows that game, and moves that are
+made there are ignored once `:unsent` has one. If neither can be read, each reload deals new charms.
 
 These are only tested:
 
@@ -60,12 +78,13 @@ These are only tested:
 - What comes out of the speaker. test/speaker.py records the built page's Web Audio, on a clock that
   the test moves. It checks each note's pitch and time, that a tap cuts a tune short, and that a muted
   page is silent, echo and all. No test uses a real sound device.
-- Saving, two tabs on one game, and the layout on a phone. If two tabs save within a few milliseconds
+- Saving. test/crash.py kills Chromium after each kind of move, and reads the game back.
+- Two tabs on one game, and the layout on a phone. If two tabs save within a few hundredths of a second
   of each other, one change may be lost, since a browser has no lock on its storage.
 
 ## The code
 
-It's all in site/src, apart from the speaker's test in test/.
+It's all in site/src, apart from the scripts in test/.
 
 | Part | Files |
 |-|-|
