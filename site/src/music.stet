@@ -127,9 +127,18 @@ pub fn medley(game: Game) -> List<Note> {
   }
 
   spec melody = notes
-  for bar in 0..bars { notes.append(accompaniment(bar)) }
-  for i, pitch in closing_chord { notes.push(plucked(bars * beats_per_bar + i, pitch)) }
-  prove melody_of(notes) == melody
+  for bar in 0..bars {
+    invariant melody_of(notes) == melody
+
+    notes.append(accompaniment(bar))
+  }
+
+  for i, pitch in closing_chord {
+    invariant melody_of(notes) == melody
+
+    notes.push(plucked(bars * beats_per_bar + i, pitch))
+  }
+
   proof sorting_keeps_the_melody(notes, notes.sorted_by(note => note.beat))
   notes.sorted_by(note => note.beat)
 }
