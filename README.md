@@ -14,13 +14,10 @@ It's written in Stet, whose pages are experimental. It has only been tried in Ch
 
 ## Questions for the owner
 
-- **Should one unlisted word cost a whole saved game?** Today it does, which can happen if a word is
-  removed, or added and then rolled back. The alternative is to drop just that word.
-- **Should a word keep the tune that it was found with?** If it has two routes, it rings as you tapped
-  it, but the diary and the medley always play the first. Keeping yours means saving each route.
-- **Should hints outlast a reload?** Today they don't.
-- **Should a save's offers be scored again?** Today they're trusted, so a save that's edited by hand
-  can offer any three letters. Scoring them again could change a waiting birthday when the list grows.
+- **Should a player be able to throw away a bracelet that can't be read?** Today it stays, in case
+  another release can read it, and the box goes on saying so.
+- **Is 720 bytes enough for a name?** One character can carry any number of accents, so a link can
+  only be kept short if a name's bytes are limited too. That's room for 24 family emoji.
 
 ## How to play
 
@@ -34,8 +31,27 @@ It's written in Stet, whose pages are experimental. It has only been tried in Ch
 Words have three to nine letters. The list has about 10,000 and was written for this game, so it
 lacks some real words, mostly long ones. A letter can be on several charms, so a later charm can bring
 a lost word back. The browser keeps your game and the length of your longest medley, but not hints.
-If another tab changes the game while you decide to start over or close the clasp, you're told to try
-again.
+If a word has two routes, it rings as you tapped it, and every replay uses the first. If another tab
+changes the game while you decide to replace it or close the clasp, you're told to try again.
+
+## The jewelry box
+
+- **Keep.** A finished game goes in the box once, and stays until you remove it, which needs a yes and
+  leaves the record alone. The box has no limit, and lists the latest arrival first. The page says if
+  a bracelet can't be saved or read, and the others still work.
+- **The same game** has the same seed, charms and finds, in the same order and at the same ages. The
+  box holds one copy of it, with the name and the gift's mark of whichever came first.
+- **Name.** A name is trimmed, and has up to 24 characters as a reader would count them. A longer one
+  is refused, and a blank one brings back the default, such as "The TEA bracelet".
+- **Look back.** Each age shows its bracelet, its finds and its medley, and the words that its birthday
+  lost and brought back, as the warning listed them. The newest charm is marked, except at age 0.
+- **Give.** A link holds the whole bracelet and its name after the `#`, so no server sees it. For 200
+  finds it has under 2,000 characters. One that's cut short, is unfinished or breaks a save's rules is
+  refused. A gift only goes in the box by *Keep it*, and never counts toward the record.
+- **Grow it again.** This begins a game with the same first charms and luck, and no finds or hints. It
+  asks first, unless the game that it replaces is finished and safe in the box.
+
+Nothing else that's done in the box changes the game in progress.
 
 ## The rules, and how they're checked
 
