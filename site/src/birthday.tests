@@ -28,12 +28,12 @@ fn open_birthday() -> BrowserTab {
 test "each gap shows what the chosen charm would open and lose there" {
   tab = open_birthday()
   expect shown(tab, ".offer text") == "R Q Z" and tab.count(css(".gap")) == 0
-  expect shown(tab, ".offer b") == "+13 +0 +0"
-  tab.click("Choose R, which opens up to 13 words")
+  expect shown(tab, ".offer b") == "+14 +0 +0"
+  tab.click("Choose R, which opens up to 14 words")
   expect tab.is_disabled("Add the charm")
 
   // T R E A opens ere, err, treat and tree. T E A R opens art, ear and tear.
-  expect shown(tab, ".gain") == "+4 +13 +3"
+  expect shown(tab, ".gain") == "+4 +14 +3"
   expect shown(tab, ".loss") == "−3 −1 −2"
 }
 
@@ -58,7 +58,7 @@ test "changing the charm keeps the gap, and updates the forecast" {
   try_charm(tab, 1, 1)
   expect shown(tab, "h3") == "You would lose 1 New words to find 0"
   tab.click(css(".offer:first-child"))
-  expect shown(tab, "h3") == "You would lose 1 New words to find 13"
+  expect shown(tab, "h3") == "You would lose 1 New words to find 14"
 }
 
 test "a word that would come back is listed, and isn't listed as lost again" {
@@ -120,7 +120,7 @@ test "while a charm is being tried, each marker stays between its own two neighb
   try_charm(tab, 0, 0)
 
   // T R E A puts E at the bottom of the loop, and A on its left.
-  marker = tab.bounding_box("Between E and A: opens 13, loses 1")
+  marker = tab.bounding_box("Between E and A: opens 14, loses 1")
   (bottom, left) = (tab.bounding_box("E heart"), tab.bounding_box("A star"))
   expect left.x < marker.x < bottom.x and left.y < marker.y < bottom.y
 }

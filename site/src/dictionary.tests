@@ -14,3 +14,4 @@ expect is_word("banana") and not is_word("banan") and not is_word("")
 expect words_on(strung("tea")) == ["ate", "eat", "tat", "tea", "tee"]
 expect words_on(strung("ban")) == ["baa", "ban", "banana", "naan", "nab", "nana"]
 expect words_on(strung("xyz")).is_empty()
+expect is_word(each("status", "toddle", "app", "apps", "natter", "oaten", "rater", "tsetse"))

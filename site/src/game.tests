@@ -29,11 +29,11 @@ test "a word can be found at eighteen, but not once the game is finished" {
 test "a forecast lists the found words that cross the gap, and counts the new ones" {
   game = game_with("tea", "tea tee tat")
 
-  // T E R A opens are, era, ere, err, rare, rarer, rat, rate, tar, tare, tater, tatter and teeter.
-  // It also closes "eat", which hasn't been found, and so isn't listed.
+  // T E R A opens are, era, ere, err, rare, rarer, rat, rate, rater, tar, tare, tater, tatter and
+  // teeter. It also closes "eat", which hasn't been found, and so isn't listed.
   forecast = game.forecast('r', 1)
   expect words_of(forecast.lost) == "tea"
-  expect forecast.opened == 13
+  expect forecast.opened == 14
 }
 
 test "a word isn't lost if it can go another way, or through the new charm" {

@@ -15,9 +15,11 @@ amber amble ambled ambles ambling amen amend amended amending amends amens amid 
 ample amps amuse amused amuses amusing and anew angel angels anger angered angering angers angle
 angles angry animal animals ankle ankles annals annex annoy annoyed annoying annoys annual anoint
 anon answer answered answering answers ant ante antenna antennas antes anthem anthems anti antic
-antics antler antlers ants anvil anvils any anyone aorta apart ape apes apex apiece appeal appealed
+antics antler antlers ants anvil anvils any anyone aorta apart ape apes apex apiece app appeal
+appealed
 appealing appeals appear appeared appearing appears appease apple apples applied applies apply
-applying apron aprons apse apses apt aqua arc arcade arch arched arches arching arcs ardent are area
+applying apps apron aprons apse apses apt aqua arc arcade arch arched arches arching arcs ardent are
+area
 areas arena arenas argue argued argues arguing aria arias arid arise arises arising arm armada armed
 armies arming arms army aroma aromas arose around array arrays arrears arrest arrested arresting
 arrests arrive arrived arrives arriving arrow arrows art artist artists arts arty ash ashen ashes
@@ -374,7 +376,8 @@ musk must musty mute muted mutes muting mutt mutter muttered muttering mutters m
 myths
 naan nab nabbed nabbing nabs nada nag nagged nagging nags nail nailed nailing nails naive name named
 names naming nana nanas nannies nanny nap nape napes napped napping naps narrate narrated narrates
-narrating narrow nasal nasty natal nation native natty nature naval navel navels navies navy nay
+narrating narrow nasal nasty natal nation native natter natty nature naval navel navels navies navy
+nay
 near nearby neared nearer nearest nearing nearly nears neat neater neatest neatly neck necks nectar
 need needed needing needle needles needless needs needy neigh neon nerd nerds nerve nerves nest
 nested nesting nestle nestled nestles nestling nests net nets netted netting nettle nettles never
@@ -386,7 +389,8 @@ nooks noon noons noose nooses nope nor norm normal norms north nose noses nosy n
 notes nothing notice noticed notices noticing noting notion noun nouns nova novel novels now nth nub
 nubs nudge nudged nudges nudging numb numbed number numbing numbs nun nuns nurse nursed nurses
 nursing nut nuts nutty nylon
-oaf oafs oak oaks oar oars oases oasis oat oath oaths oats obey obeyed obeying obeys object oboe
+oaf oafs oak oaks oar oars oases oasis oat oaten oath oaths oats obey obeyed obeying obeys object
+oboe
 oboes occur occurred occurring occurs ocean oceans odd odder oddest oddly odds ode odes odor odors
 off offer offered offering offers office oft often ogre ogres ohm ohms oil oiled oiling oils okay
 okra old olden older oldest olive olives omelet omelets omen omens omit omits omitted omitting once
@@ -455,7 +459,7 @@ raider raiders raiding raids rail rails rain rainbow rained raining rains rainy 
 raisin raising raisins rake raked rakes raking rallied rallies rally rallying ram ramen rammed
 ramming ramp ramps rams ran ranch ranches random rang range ranges rank ranked ranking ranks rant
 ranted ranting rants rap rapid rapped rapping raps rapt rare rarely rarer rarest rash rasher rashers
-rasp rasped rasping rasps rat rate rated rates rather rating ratio ratios rats rattle rattled
+rasp rasped rasping rasps rat rate rated rater rates rather rating ratio ratios rats rattle rattled
 rattles rattling ratty rave raved raven ravens raves raving raw rayon raze razed razes razing razor
 razors reach reached reaches reaching react reacted reacting reacts read reader readers reading
 reads ready real really realm realms ream reamed reaming reams reap reaped reaper reapers reaping
@@ -578,7 +582,8 @@ stages stags staid stain stained staining stains stair stairs stake staked stake
 staler stalest stalk stalked stalking stalks stall stalled stalling stalls stamp stamped stamping
 stamps stand standing stands stank star stare stared stares staring stark starred starring stars
 start started starter starters starting starts stash stashed stashes stashing state stated states
-stating statue statues stay stayed staying stays stead steady steak steaks steal stealing steals
+stating statue statues status stay stayed staying stays stead steady steak steaks steal stealing
+steals
 steam steamed steamer steamers steaming steams steed steeds steel steeled steeling steels steep
 steeped steeper steepest steeping steeple steeples steeps steer steered steering steers stellar stem
 stemmed stemming stems step stepped stepping steps stereo sterile stern sterner sternest stew stewed
@@ -631,7 +636,8 @@ tiles tiling till tilled tiller tillers tilling tills tilt tilted tilting tilts 
 timer timers times timid timing tin tine tines tinge tinier tiniest tinned tinning tinny tins tinsel
 tint tinted tinting tints tiny tip tipped tipper tippers tipping tips tipsy tiptoe tire tired tires
 tiring tis tissue titan title titles titter toad toads toast toasted toaster toasters toasting
-toasts today toddler toe toes toffee toffees toga togas together toil toiled toiling toils token
+toasts today toddle toddler toe toes toffee toffees toga togas together toil toiled toiling toils
+token
 tokens told toll tolled tolling tolls tomato tomb tombs tome tomes tomorrow ton tonal tone toned
 toner toners tones tongs tongue tonic tonight toning tons too tool tools toot tooted tooth tooting
 toots top topaz topic topped topper toppers topping topple toppled topples toppling tops toque
@@ -647,7 +653,8 @@ trestles triad trial trials tribe tribes trick tricked tricking tricks tried tri
 trimmed trimming trims trio trios trip tripped tripping trips trite trod troll trolls troop trooper
 troopers troops trope tropes trot trots trotted trotter trotters trotting trout trove truce truck
 trucks true truer truest truly trunk trunks truss trust trusted trusting trusts truth truths try
-trying tsar tub tuba tubas tubby tube tuber tubers tubes tubs tuck tucked tucking tucks tuft tufts
+trying tsar tsetse tub tuba tubas tubby tube tuber tubers tubes tubs tuck tucked tucking tucks tuft
+tufts
 tug tugged tugging tugs tulip tulips tummy tuna tunas tune tuned tuner tuners tunes tunic tuning
 tunnel tunnels turn turned turning turns turret turtle turtles tusk tusks tut tutor tutors tutu
 tutus tux twas tweak tweaked tweaking tweaks twee tweed tweet tweeted tweeter tweeters tweeting
