@@ -46,7 +46,7 @@ test "the words that are listed as lost are the ones that then go" {
   tab = open_birthday()
   try_charm(tab, 1, 0)
   try_charm(tab, 0, gap)
-  expect tab.is_visible("R would come between {between}.")
+  expect tab.is_visible("The letter R would come between {between}.")
   expect shown(tab, ".lost li") == lost and shown(tab, ".charm") == charms
   tab.click("Add the charm")
   expect shown(tab, "h2") == "One" and shown(tab, ".charm") == charms

@@ -13,7 +13,7 @@ pub view BirthdayCard() {
       <h2>"Happy {years.ordinal(play.current.age() + 1)} birthday"</h2>
       <p role="status">
         if party.plan is some(plan) {
-          "{capital(plan.letter)} would come between {neighbors(plan.gap)}."
+          "The letter {capital(plan.letter)} would come between {neighbors(plan.gap)}."
         } else {
           "Three little boxes, and you may keep one."
         }
