@@ -1,5 +1,6 @@
 @import "stet/look";
 @import "./paper.css";
+@import "./phone.css";
 
 @palette { color: #e9c36f }
 

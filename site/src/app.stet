@@ -15,7 +15,7 @@ with Speaker = WebSpeaker {}
 claim before play.start_over(_) { dialog.confirm returned true }
 
 view Page() {
-  <div class="page dark" on.keydown={press(event)}>
+  <div class="page dark" class.deciding={party.is_on} on.keydown={press(event)}>
     <Paints/>
     <Masthead/>
     if play.is_save_unreadable {

@@ -1,7 +1,7 @@
 import json
 import test_tabs { css, open_tab }
 import ./helpers { game_with }
-import ./page_helpers { open_game, shown, spell, type_letters }
+import ./page_helpers { are_all_inside, open_game, screen_of, shown, spell, type_letters }
 
 // These tests use the real speaker, so any that make a sound run in Chromium.
 with test_tabs
@@ -68,4 +68,13 @@ test "on a phone, the page fits and no charm is under the buttons" {
   for place in 1..=tab.count(css(".charm")) {
     expect not tab.bounding_box(css(".charm:nth-of-type({place})")).overlaps(buttons)
   }
+}
+
+test "on a phone that's on its side, the whole bracelet fits the screen" {
+  set_time_limit(120s)
+  letters = each("tea", "teas", "stared", "abcdefghijklmnopqrstu")
+  tab = open_game(game_with(letters))
+  tab.set_reduced_motion(true)
+  tab.resize(844, 390)
+  expect are_all_inside(tab, ".charm, .hanger, .links, footer button", screen_of(844.0, 390.0))
 }

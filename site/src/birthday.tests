@@ -2,7 +2,9 @@ import json
 import test_tabs { BrowserTab, css, open_tab }
 import ./game { Game }
 import ./helpers { game_with }
-import ./page_helpers { SilentSpeaker, open_game, shown, spell, type_letters }
+import ./page_helpers {
+  SilentSpeaker, are_all_inside, open_game, screen_of, shown, spell, type_letters,
+}
 import ./speaker { Speaker }
 
 with test_tabs, Speaker = SilentSpeaker {}
@@ -137,4 +139,19 @@ test "the card speaks of a later charm exactly when another birthday follows" {
   } else {
     expect advice == "None yet, though a later charm might use it."
   }
+}
+
+test "on a phone, the bracelet, a long warning and the button that adds the charm are all in sight" {
+  set_time_limit(120s)
+  var played = game_with(each("stare", "starestqqqqqqqqqqere"))
+  for word in played.hidden() { expect played.ring(word) == :fresh }
+  tab = open_game(offering("zxj", played))
+  tab.resize(390, 760)
+  tab.click(css("footer .primary"))
+  try_charm(tab, 0, 1)
+  expect tab.count(css(".lost li")) >= 10
+  expect are_all_inside(tab, ".stage, .sheet, footer button", screen_of(390.0, 760.0))
+  sheet = tab.bounding_box(css(".sheet"))
+  expect are_all_inside(tab, ".lost li", sheet)
+  expect not tab.bounding_box("Add the charm").overlaps(sheet)
 }

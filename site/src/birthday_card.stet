@@ -19,7 +19,8 @@ pub view BirthdayCard() {
         }
       </p>
     </header>
-    <div class="sheet">
+    // Each plan gets a new sheet, so that its warning isn't already scrolled out of sight.
+    <div class="sheet" key={(party.plan?.letter, party.plan?.gap)}>
       if party.plan is some(plan) { <Consequences plan={plan}/> } else { <Guide/> }
     </div>
     <footer>

@@ -1,5 +1,5 @@
 import json
-import test_tabs { BrowserTab, css, open_tab }
+import test_tabs { BoundingBox, BrowserTab, css, open_tab }
 import ./game { Game }
 import ./music { Note }
 import ./speaker { Speaker }
@@ -22,6 +22,17 @@ pub fn spell(tab: BrowserTab, word: Str) {
 
 // Returns the text of everything that matches, with spaces between.
 pub fn shown(tab: BrowserTab, selector: Str) -> Text { tab.texts(css(selector)).join(" ") }
+
+pub fn screen_of(width: F64, height: F64) -> BoundingBox {
+  BoundingBox { x: 0.0, y: 0.0, width, height }
+}
+
+pub fn are_all_inside(tab: BrowserTab, selector: Str, frame: BoundingBox) -> Bool {
+  tab.bounding_boxes(css(selector)).all(part => {
+    frame.x <= part.x <= frame.x + frame.width - part.width
+      and frame.y <= part.y <= frame.y + frame.height - part.height
+  })
+}
 
 pub data SilentSpeaker {}
 

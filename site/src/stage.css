@@ -1,7 +1,7 @@
 .stage {
   position: relative;
   container-type: inline-size;
-  width: min(100%, max(26rem, 100dvh - 8.5rem));
+  width: min(100%, var(--stage-size, max(26rem, 100dvh - 8.5rem)));
   aspect-ratio: 1;
   margin: auto;
   outline: none;
