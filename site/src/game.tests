@@ -1,6 +1,4 @@
-import ./helpers { game_with }
-
-fn words_of(finds: [Find]) -> Text { finds.map(find => find.word).join(" ") }
+import ./helpers { game_with, words_of }
 
 test "every first bracelet has at least five words to find" {
   game = Game(u32(each(0..first_letters.size)))

@@ -1,6 +1,6 @@
 // Turns charms into chimes, words into tunes, and a childhood into a medley.
 import ./bracelet { Bracelet, Serial, is_route }
-import ./game { Find, Game }
+import ./game { Find }
 
 // The music is a lullaby in six-eight time, and a beat here is an eighth note.
 pub const beat_length = 180ms
@@ -103,11 +103,11 @@ pub spec fn are_tunes(bracelet: Bracelet, finds: [Find], notes: [Note]) -> Bool 
     and are_tunes(bracelet, finds[..finds.size - 1], notes[..start])
 }
 
-// The words that are kept play in the order that they were found, over a harp.
-pub fn medley(game: Game) -> List<Note> {
+// The finds that the bracelet can spell play in the order that they were found, over a harp.
+pub fn medley(bracelet: Bracelet, finds: [Find]) -> List<Note> {
   // It plays exactly the found words that can still be spelled, each once and in order.
-  spec lasting = game.finds.filter(find => game.bracelet.can_spell(find.word))
-  claim are_tunes(game.bracelet, lasting, melody_of(result))
+  spec lasting = finds.filter(find => bracelet.can_spell(find.word))
+  claim are_tunes(bracelet, lasting, melody_of(result))
 
   // The notes sound in the order that they're listed, and no letter drowns out another.
   claim every i in 1..result.size { result[i - 1].beat <= result[i].beat }
@@ -117,12 +117,12 @@ pub fn medley(game: Game) -> List<Note> {
   claim every note in result { (note.cue is none) == (note.chime.voice == :harp) }
 
   var notes = List<Note>(), bars = 2
-  for at, find in game.kept() {
-    invariant are_tunes(game.bracelet, lasting[..at], notes) and are_one_at_a_time(notes)
+  for at, find in finds.filter(find => bracelet.can_spell(find.word)) {
+    invariant are_tunes(bracelet, lasting[..at], notes) and are_one_at_a_time(notes)
     invariant every note in notes { note.cue is not none and note.chime.voice != :harp }
     invariant if notes.last() is some(last) { last.beat < bars * beats_per_bar }
 
-    notes.append(tune(game.bracelet, find.word, start: bars * beats_per_bar))
+    notes.append(tune(bracelet, find.word, start: bars * beats_per_bar))
     if notes.last() is some(last) { bars = last.beat / beats_per_bar + 1 }
   }
 

@@ -25,14 +25,15 @@ test "every length of word has a rhythm with one note for each letter" {
 test "a medley leaves out a lost word, and leaves no empty bar for it" {
   var played = game_with("foxqdragonflyqteaqqq", "tea fox dragonfly tee")
   expect played.celebrate((played.offers else panic("no offers"))[0], 0)
-  melody = medley(played).filter(note => note.cue is not none)
+  melody = medley(played.bracelet, played.finds).filter(note => note.cue is not none)
   expect melody.filter_map(note => note.cue).map(cue => cue.word[cue.index])
     == "teadragonflytee".bytes
   expect melody.filter(note => note.cue?.index == 0).map(note => note.beat) == [12, 18, 30]
 }
 
 test "a medley starts each word on a bar of its own, and ends on the harp" {
-  notes = medley(game_with("stare", "see stare rest"))
+  played = game_with("stare", "see stare rest")
+  notes = medley(played.bracelet, played.finds)
   starts = notes.filter(note => note.cue?.index == 0)
   expect starts.map(note => note.beat) == [12, 18, 30]
   expect starts.filter_map(note => note.cue).map(cue => cue.word) == ["see", "stare", "rest"]

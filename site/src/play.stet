@@ -165,7 +165,7 @@ pub fn finish(seen: Game) {
 
 pub fn play_medley() {
   clear()
-  chimes.perform(music.medley(@current))
+  chimes.perform(music.medley(@current.bracelet, @current.finds))
   show_stage()
 }
 
