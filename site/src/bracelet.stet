@@ -1,4 +1,5 @@
 // The loop of charms, and which words can be spelled by stepping around it.
+import bytes { Bytes }
 import json { Json }
 
 pub const first_charms = 3
@@ -23,7 +24,7 @@ pub type Bracelet { pub readonly charms: List<Charm> }
     every earlier in 0..later { @charms[earlier].serial != @charms[later].serial }
   }
 
-pub Bracelet is Json
+pub Bracelet is Json, Bytes
 
 pub fn Bracelet.new(first: Letter, second: Letter, third: Letter) -> Bracelet {
   Bracelet {
@@ -88,7 +89,7 @@ pub fn Bracelet.place_after(self, place: Int) -> Int {
   if place == @size() - 1 { 0 } else { place + 1 }
 }
 
-fn Bracelet.place_before(self, place: Int) -> Int {
+pub fn Bracelet.place_before(self, place: Int) -> Int {
   if place == 0 { @size() - 1 } else { place - 1 }
 }
 

@@ -72,6 +72,22 @@ pub fn Game.starting_with(bracelet: Bracelet, seed: u32) -> Game {
   Game { seed, bracelet, offers: next_offers(bracelet, [], seed) }
 }
 
+// Puts a finished game back together, or returns none if its parts break a saved game's rules.
+pub fn Game.finished_from(seed: u32, bracelet: Bracelet, finds: [Find]) -> Game? {
+  claim if result is some(game) {
+    game.is_finished and game.seed == seed and game.bracelet == bracelet and game.finds == finds
+  }
+
+  if bracelet.age() != last_age { return none }
+  for i, find in finds {
+    if not dictionary.is_word(find.word) { return none }
+    if not bracelet.at_age(find.age).can_spell(find.word) { return none }
+    if finds[..i].any(earlier => earlier.word == find.word or earlier.age > find.age) { return none }
+  }
+
+  Game { seed, bracelet, finds, offers: none, is_finished: true }
+}
+
 fn next_offers(bracelet: Bracelet, finds: [Find], seed: u32) -> Offers? {
   if bracelet.age() == last_age { return none }
 

@@ -1,5 +1,6 @@
 import json
 import ./bracelet { Bracelet }
+import ./dictionary
 import ./game { Age, Find, Game }
 
 // Returns a bracelet that has these letters, clockwise.
@@ -35,4 +36,19 @@ pub fn tea_childhood(seed: u32 = 1) -> Game {
   for gap in 4..20 { strand = strand.with_charm('q', gap) }
   finds: List<(Text, Age)> = [("tea", 0), ("eat", 0), ("ate", 0), ("east", 1), ("eats", 2)]
   finished_with(strand, finds.map(((word, age)) => Find { word, age }), seed: seed)
+}
+
+// A search chose these charms to open the most words, and each is found as soon as it can be.
+pub fn fullest_childhood() -> Game {
+  gaps = [1, 0, 1, 0, 1, 7, 8, 7, 7, 7, 10, 11, 12, 14, 15, 7, 7, 13]
+  var strand = strung("tea"), finds = List<Find>()
+  for age in 0..=18 {
+    for word in dictionary.words_on(strand) {
+      if not finds.any(find => find.word == word) { finds.push(Find { word, age }) }
+    }
+
+    if age < 18 { strand = strand.with_charm("rsdolsepedoleamibd"[age], gaps[age]) }
+  }
+
+  finished_with(strand, finds)
 }
