@@ -30,7 +30,8 @@
   .page:has(.stage) .masthead { grid-area: 1 / 2; width: 100%; min-height: 0; margin-bottom: 0.4rem; }
   .page:has(.stage) .masthead h1 { font-size: 1.1rem; }
   .page:has(.stage) .candles { display: none; }
-  .page:has(.stage) .unreadable { grid-area: 2 / 2; margin-bottom: 0.4rem; }
+  .page:has(.stage) .troubles { grid-area: 2 / 2; }
+  .page:has(.stage) .troubles p { margin-bottom: 0.4rem; }
   .page:has(.stage) .paper { grid-area: 3 / 2; height: auto; }
   .page .paper > * { padding-block: 0.4rem; }
   .page .paper h2 { font-size: 1.25rem; }

@@ -35,7 +35,8 @@
 h1, h2, h3, p { margin: 0; }
 h1, h2 { font-family: var(--font-heading); font-weight: 400; letter-spacing: 0; }
 
-.unreadable { margin-bottom: 1.5rem; color: var(--rose); text-align: center; }
+.trouble { color: var(--rose); }
+.troubles p { margin-bottom: 1.5rem; text-align: center; }
 
 main {
   display: grid;

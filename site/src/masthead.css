@@ -46,5 +46,6 @@ h1 em { color: var(--gold); }
 }
 
 @media (max-width: 52rem) {
+  .back { order: 1; }
   .candles { order: 1; width: 100%; gap: min(0.7rem, 3vw); }
 }

@@ -23,6 +23,25 @@ pub fn spell(tab: BrowserTab, word: Str) {
 // Returns the text of everything that matches, with spaces between.
 pub fn shown(tab: BrowserTab, selector: Str) -> Text { tab.texts(css(selector)).join(" ") }
 
+// Puts a game of eighteen years on the stage with its clasp open, and closes it.
+pub fn close_the_clasp(tab: BrowserTab, grown: Game) {
+  tab.store(:unsent, "game", json.encode(grown).replace(`"is_finished":true`, `"is_finished":false`))
+  tab.visit("/")
+  tab.click("Close the clasp and listen")
+  if tab.is_visible(css("dialog")) { tab.click("Close it") }
+}
+
+pub fn begin_again(tab: BrowserTab) {
+  tab.click("Start over")
+  tab.click("Begin again")
+}
+
+// Opens the box, and returns the names in it.
+pub fn boxed(tab: BrowserTab) -> List<Text> {
+  tab.click("Open the jewelry box")
+  tab.texts(css(".tile h3"))
+}
+
 pub fn screen_of(width: F64, height: F64) -> BoundingBox {
   BoundingBox { x: 0.0, y: 0.0, width, height }
 }

@@ -1,5 +1,6 @@
 // The game in progress, which is saved, and the word that's being spelled, which isn't.
 import storage
+import ./box
 import ./bracelet { Letter }
 import ./charm_art { capital }
 import ./chimes
@@ -46,6 +47,15 @@ fn random_game() -> Game { Game(u32(Random.below(1_000_000_000))) }
 // Without this, a reload before the first word would bring different charms.
 task keep_first_game {
   if @first_save.found is none and not @first_save.is_unreadable { @first_save.set(@first_game) }
+}
+
+// A game may have been finished before there was a box, or just before a crash.
+task keep_finished_game {
+  run while @current.is_finished
+  restart on @current
+
+  finished = copy @current
+  if await box.has_never_held(finished) { box.keep_own(finished) }
 }
 
 pub fn clear() {
@@ -158,6 +168,7 @@ pub fn add_charm(letter: Letter, gap: Int) -> Bool {
 
 pub fn finish(seen: Game) {
   if not change_as_seen(seen, it => it.finish()) { return }
+  box.keep_own(@current)
   words = @kept.size
   @record.change(it => it = max(it, words))
   play_medley()

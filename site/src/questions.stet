@@ -1,16 +1,22 @@
 // These steps can't be undone, so they ask first.
 import widgets/dialog
+import ./box
 import ./party
 import ./play
 
 pub fn ask_to_start_over() {
   seen = copy play.current
+  is_boxed = box.has_saved(seen)
   is_sure = await dialog.confirm(
     "Begin a new bracelet?",
-    detail: "This one and its words will be gone.",
+    detail: if is_boxed {
+      "This one stays in your jewelry box."
+    } else {
+      "This one and its words will be gone."
+    },
     accept: "Begin again",
-    decline: "Keep this one",
-    is_destructive: true,
+    decline: if is_boxed { "Not yet" } else { "Keep this one" },
+    is_destructive: not is_boxed,
   )
   if not is_sure { return }
   party.leave()
