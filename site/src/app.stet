@@ -4,8 +4,9 @@ import ./birthday_card { BirthdayCard }
 import ./box_list { BoxList }
 import ./charm_art { Paints }
 import ./diary { Diary }
-import ./finale { MedleyStage, Program }
+import ./finale { FinaleStage, Program }
 import ./masthead { Masthead }
+import ./opened { KeptBracelet }
 import ./party
 import ./play
 import ./screen
@@ -26,6 +27,7 @@ view Page() {
       match screen.current {
         :game => <GameInProgress/>
         :box => <BoxList/>
+        :kept(id) => <KeptBracelet key={id} id={id}/>
       }
     </main>
   </div>
@@ -36,7 +38,7 @@ view GameInProgress() {
     <BirthdayStage/>
     <BirthdayCard/>
   } else if play.current.is_finished {
-    <MedleyStage/>
+    <FinaleStage/>
     <Program/>
   } else {
     <SpellingStage/>

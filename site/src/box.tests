@@ -65,6 +65,13 @@ test "a damaged bracelet is reported, and a fourth is kept without erasing any o
   before = seeds.map(seed => saved_entry(tab, seed))
   tab.reload()
   expect boxed(tab).size == 2 and tab.has_text(css(".trouble"), "1 bracelet can’t be read.")
+  for place in 1..=2 {
+    tab.click(css("li:nth-child({place}) > .tile"))
+    tab.click("Play the medley")
+    wait(2200ms)
+    expect shown(tab, ".lyric") == "TEA"
+    tab.back()
+  }
 
   close_the_clasp(tab, tea_childhood(seed: 4))
   tab.reload()

@@ -26,12 +26,12 @@ pub view BoxList() {
 view Tile(row: Row) {
   game = row.heirloom.game
 
-  <div class="tile">
+  <a class="tile" href="/#box={row.id}">
     <Picture strand={game.bracelet}/>
     <h3 dir="auto">{names.title(row.heirloom.name, game.bracelet)}</h3>
     <p>"A medley of {game.kept().size.with_noun("word", "words")}"</p>
     if row.heirloom.is_gift { <span class="gift"><Icon name={icons.gift}/>"A gift"</span> }
-  </div>
+  </a>
 }
 
 view Picture(strand: Bracelet) {

@@ -69,17 +69,15 @@ view KeptWords() {
     count={play.kept.size}
     when_empty="Words that you find go here. Those that last until eighteen become your medley."
   >
-    for find in play.kept.reversed() { <WordButton word={find.word}/> }
+    for find in play.kept.reversed() {
+      <WordButton word={find.word} on.ring={play.play_word(find.word)}/>
+    }
   </WordList>
 }
 
-pub view WordButton(word: Str) {
+pub view WordButton(word: Str, on.ring) {
   <li>
-    <button
-      class="plain tag"
-      class.sounding={chimes.cue?.word == word}
-      on.click={play.play_word(word)}
-    >
+    <button class="plain tag" class.sounding={chimes.cue?.word == word} on.click={on.ring()}>
       {word.upper_ascii()}
     </button>
   </li>

@@ -1,7 +1,9 @@
 // The end of a childhood, when the bracelet plays the words that it can still spell.
 import icons { Icon }
+import ./bracelet { Bracelet }
 import ./chimes
 import ./diary { LostWords, WordButton }
+import ./game { Find }
 import ./geometry { Ring }
 import ./music { Cue }
 import ./play
@@ -10,31 +12,54 @@ import ./stage { HangingCharm, Middle, Stage }
 import ./word_list { WordList }
 import ./years
 
-pub view MedleyStage() {
-  grown = play.current.bracelet
-  ring = Ring(grown.size())
+pub view FinaleStage() {
+  <MedleyStage
+    strand={play.current.bracelet}
+    medley={play.kept}
+    caption="to take with you"
+    notice={play.notice}
+    is_playing={play.is_medley_playing}
+    on.play={play.play_medley()}
+  />
+}
 
-  <Stage ring={ring} lit_gaps={sounding_gaps()}>
-    for place, charm in grown.charms {
+pub view MedleyStage(
+  strand: Bracelet,
+  medley: [Find],
+  caption: Str,
+  is_playing: Bool,
+  on.play,
+  marks_newest: Bool = false,
+  notice: Str = "",
+) {
+  ring = Ring(strand.size())
+
+  <Stage ring={ring} lit_gaps={sounding_gaps(strand)}>
+    for place, charm in strand.charms {
       <HangingCharm
         ring={ring}
         place={place}
         charm={charm}
-        look={:plain}
+        look={if marks_newest and charm.serial == strand.size() - 1 { :newest } else { :plain }}
         on.click={chimes.join_in(charm.serial)}
       />
     }
     <Middle>
       <div class="billing">
-        if chimes.cue is some(cue) { <Lyric cue={cue}/> } else { <Tally/> }
-        <p role="status">{play.notice}</p>
+        if chimes.cue is some(cue) {
+          <Lyric cue={cue} medley={medley}/>
+        } else {
+          <p class="tally">{medley.size.with_noun("word", "words")}</p>
+          <p class="caption">{caption}</p>
+        }
+        <p role="status">{notice}</p>
       </div>
-      if play.is_medley_playing {
+      if is_playing {
         <button class="ghost" on.click={chimes.stop()}>
           <Icon name={icons.circle_stop}/>"Stop"
         </button>
       } else {
-        <button class="primary" on.click={play.play_medley()}>
+        <button class="primary" on.click={on.play()}>
           <Icon name={icons.play}/>"Play the medley"
         </button>
       }
@@ -42,14 +67,14 @@ pub view MedleyStage() {
   </Stage>
 }
 
-fn sounding_gaps() -> List<Int> {
+fn sounding_gaps(strand: Bracelet) -> List<Int> {
   cue = chimes.cue else return []
-  route = play.current.bracelet.route(cue.word) else return []
-  play.current.bracelet.gaps_along(route[..cue.index + 1])
+  route = strand.route(cue.word) else return []
+  strand.gaps_along(route[..cue.index + 1])
 }
 
-view Lyric(cue: Cue) {
-  find = play.kept.first_where(kept => kept.word == cue.word) else return
+view Lyric(cue: Cue, medley: [Find]) {
+  find = medley.first_where(kept => kept.word == cue.word) else return
   word = cue.word.upper_ascii()
 
   <p class="lyric"><b>{word.first_bytes(cue.index + 1)}</b>{word[cue.index + 1..]}</p>
@@ -60,11 +85,6 @@ view Lyric(cue: Cue) {
       "found at {years.name(find.age).lower_ascii()}"
     }
   </p>
-}
-
-view Tally() {
-  <p class="tally">{play.kept.size.with_noun("word", "words")}</p>
-  <p class="caption">"to take with you"</p>
 }
 
 pub view Program() {
@@ -82,7 +102,9 @@ pub view Program() {
         count={play.kept.size}
         when_empty="No words have lasted, so the harp plays alone. Tap the charms to join in."
       >
-        for find in play.kept { <WordButton word={find.word}/> }
+        for find in play.kept {
+          <WordButton word={find.word} on.ring={play.play_word(find.word)}/>
+        }
       </WordList>
       <Record/>
       <LostWords/>

@@ -42,6 +42,11 @@ pub fn boxed(tab: BrowserTab) -> List<Text> {
   tab.texts(css(".tile h3"))
 }
 
+pub fn open_latest(tab: BrowserTab) {
+  tab.click("Open the jewelry box")
+  tab.click(css("li:first-child > .tile"))
+}
+
 pub fn screen_of(width: F64, height: F64) -> BoundingBox {
   BoundingBox { x: 0.0, y: 0.0, width, height }
 }
@@ -61,8 +66,12 @@ pub SilentSpeaker is Speaker {
   fn set_muted(self, _is_muted: Bool) {}
 }
 
+pub fn last_notes() -> List<Note> {
+  call = Speaker.play.calls.last() else return []
+  call.args.notes
+}
+
 // Returns the pitches that the page last played, without the accompaniment.
 pub fn last_pitches() -> List<Int> {
-  call = Speaker.play.calls.last() else return []
-  call.args.notes.filter(note => note.chime.voice != :harp).map(note => note.chime.pitch)
+  last_notes().filter(note => note.chime.voice != :harp).map(note => note.chime.pitch)
 }

@@ -1,15 +1,21 @@
 // What the page is showing. It's all in the address's fragment, which needs nothing of a server.
 import router
+import ./box
 import ./chimes
 
-pub type Screen = game | box
+pub type Screen = game | box | kept(id: Text)
 
-pub live current: Screen = if router.fragment() == "box" { :box } else { :game }
+pub live current = screen_at(router.fragment())
+
+fn screen_at(fragment: Str) -> Screen {
+  ("box", id) = fragment.cut('=') else return :game
+  row = box.rows.first_where(kept => kept.id == id) else return :box
+  :kept(row.id)
+}
 
 task arrive {
-  restart on router.fragment()
+  restart on @current
 
-  if router.arrival == :loaded { return }
   chimes.stop()
-  Window.focus(if @current == :box { "box" } else { "stage" })
+  if router.arrival != :loaded { Window.focus(if @current == :box { "box" } else { "stage" }) }
 }

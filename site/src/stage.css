@@ -38,6 +38,7 @@
 /* Each strike replaces the swing, and a browser drops a click whose target has gone. So this square
    takes the presses in its place. */
 .charm::before { content: ""; position: absolute; inset: 0; }
+.charm-newest::before { inset: -15%; border: 2px dashed var(--gold); border-radius: 50%; }
 
 .swing {
   position: relative;

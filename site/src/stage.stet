@@ -5,7 +5,7 @@ import ./chimes
 import ./geometry { Ring }
 import ./years
 
-pub type Look = plain | lit | dim
+pub type Look = plain | lit | dim | newest
 
 // The children are drawn over the chain.
 pub view Stage(ring: Ring, lit_gaps: [Int], children: view(), ...section) {
@@ -30,10 +30,11 @@ pub view HangingCharm(ring: Ring, place: Int, charm: Charm, look: Look, ...butto
   strikes = chimes.strikes[charm.serial]
   middle = ring.point(F64(place))
   shown: Look = if chimes.cue?.serial == charm.serial { :lit } else { look }
+  remark = if look == :newest { ", the newest" } else { "" }
 
   <button
     class="plain charm charm-{shown.name}"
-    aria-label="{capital(charm.letter)} {years.keepsake(charm.serial).name}"
+    aria-label="{capital(charm.letter)} {years.keepsake(charm.serial).name}{remark}"
     style.left="{middle.x}%"
     style.top="{middle.y}%"
     style.width="{ring.charm_size}%"

@@ -1,0 +1,111 @@
+// A finished bracelet that's been opened, which can be stepped through its years.
+import icons { Icon }
+import ./bracelet { last_age }
+import ./chimes
+import ./diary { WordButton }
+import ./finale { MedleyStage }
+import ./game { Age, Find, Game }
+import ./history { Year }
+import ./music
+import ./word_list { WordList }
+import ./years
+
+pub view Album(game: Game, heading: view(), buttons: view()) {
+  var age: Age = last_age
+  var is_medley = false
+  live year = history.look_back(game, @age)
+
+  fn turn_to(next: Age) {
+    chimes.stop()
+    @age = next
+  }
+
+  fn play_medley() {
+    @is_medley = true
+    chimes.perform(music.medley(@year.bracelet, @year.medley))
+  }
+
+  fn play_word(word: Str) {
+    @is_medley = false
+    chimes.perform(music.tune(@year.bracelet, word))
+  }
+
+  <MedleyStage
+    strand={@year.bracelet}
+    medley={@year.medley}
+    caption="at age {@age}"
+    marks_newest={@age > 0}
+    is_playing={@is_medley and chimes.perform.running}
+    on.play={play_medley()}
+  />
+  <aside class="paper album" aria-label="Its years">
+    <header>heading()</header>
+    <Ages age={@age} on.pick={turn_to(value)}/>
+    <Memories key={@age} year={@year} on.play={play_word(value)}/>
+    <footer class="sticky">buttons()</footer>
+  </aside>
+}
+
+view Ages(age: Age, on.pick: Age) {
+  <div class="ages">
+    <output>"Age {age}"</output>
+    <button
+      class="ghost icon"
+      aria-label="A year earlier"
+      disabled={age == 0}
+      on.click={on.pick(age - 1)}
+    >
+      <Icon name={icons.chevron_left}/>
+    </button>
+    <input
+      type="range"
+      aria-label="Age"
+      min="0"
+      max={last_age}
+      value={age}
+      on.input={on.pick(value)}
+    />
+    <button
+      class="ghost icon"
+      aria-label="A year later"
+      disabled={age == last_age}
+      on.click={on.pick(age + 1)}
+    >
+      <Icon name={icons.chevron_right}/>
+    </button>
+  </div>
+}
+
+view Memories(year: Year, on.play: Text) {
+  <div class="sheet">
+    <p class="story">{years.story(year.age)}</p>
+    if not year.lost.is_empty() {
+      <WordList class="lost" title="This birthday lost" count={year.lost.size}>
+        for find in year.lost { <li class="tag"><s>{find.word.upper_ascii()}</s></li> }
+      </WordList>
+    }
+    if not year.regained.is_empty() {
+      <Tunes
+        class="kept regained"
+        heading="It brought back"
+        finds={year.regained}
+        on.ring={on.play(value)}
+      />
+    }
+    <Tunes
+      class="kept found"
+      heading="Found this year"
+      finds={year.found}
+      on.ring={on.play(value)}
+    />
+    <Tunes class="kept medley" heading="The medley" finds={year.medley} on.ring={on.play(value)}/>
+  </div>
+}
+
+view Tunes(heading: Str, finds: [Find], on.ring: Text, ...section) {
+  <WordList title={heading} count={finds.size} when_empty="No words." ...>
+    for find in finds {
+      <WordButton word={find.word} on.ring={on.ring(find.word)}/>
+    }
+  </WordList>
+}
