@@ -1,3 +1,4 @@
+header { display: flex; align-items: center; }
 .ages { display: flex; align-items: center; gap: 0.25rem; padding-block: 0.3rem; border-bottom: 1px solid var(--rule); }
 .ages output { flex: none; width: 3.6rem; font: 700 1.05rem var(--font-heading); }
 .ages input { flex: 1; min-width: 0; }

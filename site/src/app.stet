@@ -1,6 +1,7 @@
 import widgets/dialog
 import ./birthday { BirthdayStage }
 import ./birthday_card { BirthdayCard }
+import ./box
 import ./box_list { BoxList }
 import ./charm_art { Paints }
 import ./diary { Diary }
@@ -17,6 +18,7 @@ import ./troubles { Troubles }
 with Speaker = WebSpeaker {}
 
 claim before play.start_over(_) { dialog.confirm returned true }
+claim before box.remove(_) { dialog.confirm returned true }
 
 view Page() {
   <div class="page dark" class.deciding={party.is_on and screen.current == :game} on.keydown={press(event)}>

@@ -36,6 +36,10 @@ pub action keep_own(game: Game) {
   _ = await keep(game, "", false)
 }
 
+pub fn rename(id: Str, name: Name) { @entries.change(id, entry => entry.rename(name)) }
+
+pub fn remove(id: Str) { @entries.set(id, :removed) }
+
 // This asks the disk, since a tab may hear that a game is finished before it hears that the
 // bracelet has been renamed or removed.
 pub fn has_never_held(game: Game) -> Bool {

@@ -12,6 +12,12 @@ pub data Heirloom { game: Game, name: Name, is_gift: Bool, arrival: Int } where 
 pub type Entry = kept(Heirloom) | removed
 pub Entry is Json
 
+pub fn Entry.rename(edit self, name: Name) {
+  claim if old self is :kept(was) { self == Entry.kept(Heirloom { ..was, name }) } else { self == Entry.removed }
+
+  if edit self is :kept(heirloom) { heirloom.name = name }
+}
+
 pub data Row { key id: Text, heirloom: Heirloom }
 
 // An entry is saved under this, so two tabs that keep the same game write the same entry. Saved

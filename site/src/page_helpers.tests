@@ -47,6 +47,17 @@ pub fn open_latest(tab: BrowserTab) {
   tab.click(css("li:first-child > .tile"))
 }
 
+pub fn rename_to(tab: BrowserTab, name: Str) {
+  tab.click("Rename")
+  tab.type("Name", name)
+  tab.press("enter")
+}
+
+pub fn remove_it(tab: BrowserTab) {
+  tab.click("Remove")
+  tab.click("Remove it")
+}
+
 pub fn screen_of(width: F64, height: F64) -> BoundingBox {
   BoundingBox { x: 0.0, y: 0.0, width, height }
 }

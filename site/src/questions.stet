@@ -1,6 +1,8 @@
 // These steps can't be undone, so they ask first.
 import widgets/dialog
 import ./box
+import ./heirlooms { Row }
+import ./names
 import ./party
 import ./play
 
@@ -34,4 +36,15 @@ pub fn ask_to_finish() {
     decline: "Keep looking",
   )
   if is_sure { play.finish(seen) }
+}
+
+pub fn ask_to_remove(row: Row) {
+  is_sure = await dialog.confirm(
+    "Remove “{names.title(row.heirloom.name, row.heirloom.game.bracelet)}”?",
+    detail: "It will be gone from your box, though any link to it will still work.",
+    accept: "Remove it",
+    decline: "Leave it in",
+    is_destructive: true,
+  )
+  if is_sure { box.remove(row.id) }
 }
