@@ -1,3 +1,4 @@
+import router
 import widgets/dialog
 import ./birthday { BirthdayStage }
 import ./birthday_card { BirthdayCard }
@@ -7,7 +8,7 @@ import ./charm_art { Paints }
 import ./diary { Diary }
 import ./finale { FinaleStage, Program }
 import ./masthead { Masthead }
-import ./opened { KeptBracelet }
+import ./opened { BadLink, GivenBracelet, KeptBracelet }
 import ./party
 import ./play
 import ./screen
@@ -18,6 +19,7 @@ import ./troubles { Troubles }
 with Speaker = WebSpeaker {}
 
 claim before play.start_over(_) { dialog.confirm returned true }
+claim before play.grow_again(seen, _) { seen.is_finished or dialog.confirm returned true }
 claim before box.remove(_) { dialog.confirm returned true }
 
 view Page() {
@@ -30,6 +32,8 @@ view Page() {
         :game => <GameInProgress/>
         :box => <BoxList/>
         :kept(id) => <KeptBracelet key={id} id={id}/>
+        :gift(given) => <GivenBracelet key={router.fragment()} given={given}/>
+        :bad_link => <BadLink/>
       }
     </main>
   </div>

@@ -16,8 +16,13 @@ pub type Age = Int where 0 <= it <= last_age
 pub data Find { key word: Text, age: Age }
 pub Find is Json
 
+pub data GameId { seed: u32, regrowth: u32? }
+
 pub type Game {
   pub readonly seed: u32,
+  // This tells apart games that share a seed. It goes when the clasp closes, so that two which were
+  // played alike end up equal.
+  regrowth: u32? = none,
   pub readonly bracelet: Bracelet,
   // These are in the order that they were found, and include the words that have been lost.
   pub readonly finds: List<Find> = [],
@@ -26,7 +31,7 @@ pub type Game {
   pub readonly is_finished: Bool = false,
 }
   claim (@offers is none) == (@bracelet.age() == last_age)
-  claim if @is_finished { @bracelet.age() == last_age }
+  claim if @is_finished { @bracelet.age() == last_age and @regrowth is none }
   // allow(slow-guard): A game has a few hundred finds at most.
   claim every later in 0..@finds.size {
     every earlier in 0..later { @finds[earlier].word != @finds[later].word }
@@ -42,8 +47,10 @@ pub type Game {
   claim every method {
     if old @is_finished { identical(self, old self) }
   }
-  // The seed tells one game from another.
-  claim every method { @seed == old @seed }
+  // A game keeps its id for as long as it's played.
+  claim every method {
+    @seed == old @seed and (@is_finished or @regrowth == old @regrowth)
+  }
   // A find is never forgotten, changed or moved.
   claim every method { @finds.starts_with(old @finds) }
   // The offers are drawn a year ahead, and are as good on the day, whatever is found meanwhile.
@@ -72,6 +79,13 @@ pub fn Game.starting_with(bracelet: Bracelet, seed: u32) -> Game {
   Game { seed, bracelet, offers: next_offers(bracelet, [], seed) }
 }
 
+pub fn Game.grown_again(self, regrowth: u32) -> Game {
+  claim result.id() == GameId { seed: @seed, regrowth } and result.bracelet == @bracelet.at_age(0)
+  claim result.finds.is_empty() and result.has_good_offers()
+
+  Game { ..Game.starting_with(@bracelet.at_age(0), @seed), regrowth }
+}
+
 // Puts a finished game back together, or returns none if its parts break a saved game's rules.
 pub fn Game.finished_from(seed: u32, bracelet: Bracelet, finds: [Find]) -> Game? {
   claim if result is some(game) {
@@ -82,7 +96,9 @@ pub fn Game.finished_from(seed: u32, bracelet: Bracelet, finds: [Find]) -> Game?
   for i, find in finds {
     if not dictionary.is_word(find.word) { return none }
     if not bracelet.at_age(find.age).can_spell(find.word) { return none }
-    if finds[..i].any(earlier => earlier.word == find.word or earlier.age > find.age) { return none }
+    if finds[..i].any(earlier => earlier.word == find.word or earlier.age > find.age) {
+      return none
+    }
   }
 
   Game { seed, bracelet, finds, offers: none, is_finished: true }
@@ -94,6 +110,8 @@ fn next_offers(bracelet: Bracelet, finds: [Find], seed: u32) -> Offers? {
   var rng = random.stream(seed, bracelet.age())
   offers.draw(bracelet, finds.map(find => find.word), edit rng)
 }
+
+pub fn Game.id(self) -> GameId { GameId { seed: @seed, regrowth: @regrowth } }
 
 pub fn Game.age(self) -> Age { @bracelet.age() }
 
@@ -210,7 +228,9 @@ pub proof fn forecast_comes_true(before: Game, after: Game, letter: Letter, gap:
 }
 
 pub fn Game.finish(edit self) {
-  claim identical(self, Game { ..old self, is_finished: @age() == 18 })
+  claim identical(self, Game { ..old self, is_finished: @age() == 18, regrowth: @regrowth })
 
-  if @age() == last_age { @is_finished = true }
+  if @age() < last_age { return }
+  @is_finished = true
+  @regrowth = none
 }

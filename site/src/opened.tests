@@ -1,8 +1,9 @@
 import test_tabs { css, open_tab }
+import ./gift { Gift }
 import ./helpers { game_with, tea_childhood }
 import ./page_helpers {
   SilentSpeaker, begin_again, boxed, close_the_clasp, open_game, open_latest, remove_it, rename_to,
-  shown,
+  shown, spell, type_letters,
 }
 import ./speaker { Speaker }
 
@@ -67,4 +68,32 @@ test "a bracelet that another tab removes is closed here, so renaming can't brin
   tab.click("Rename")
   remove_it(other)
   expect tab.has_text(css(".box"), "It’s empty.") and tab.count(css("dialog")) == 0
+}
+
+test "nothing that's done in the box changes the game, its hints, its letters or its birthday" {
+  set_time_limit(120s)
+  open_tab("/#" + gift.wrap(Gift { name: "", game: tea_childhood() })).click("Keep it")
+  tab = open_game(game_with("stare", "star"))
+  tab.click(css(".hiding li:first-child button"))
+  type_letters(tab, "res")
+  if each(false, true) {
+    for target in ["Turn three", css(".offer:first-child"), css("[data-gap='0']")] {
+      tab.click(target)
+    }
+  }
+
+  (screen_before, saved_before) = (tab.screen(), tab.stored(:unsent, "game"))
+  open_latest(tab)
+  spell(tab, "t")
+  tab.press("escape")
+  for target in [
+    "Play the medley", "T sun", "TEA", "A year earlier", "Give this bracelet", "Done",
+  ] {
+    tab.click(target)
+  }
+
+  rename_to(tab, "t")
+  remove_it(tab)
+  tab.click("Back to my game")
+  expect tab.screen() == screen_before and tab.stored(:unsent, "game") == saved_before
 }

@@ -4,8 +4,8 @@ import ./game { Game }
 import ./music { Note }
 import ./speaker { Speaker }
 
-pub fn open_game(saved: Game) -> BrowserTab {
-  tab = open_tab("/")
+pub fn open_game(saved: Game, browser: Str = "tab") -> BrowserTab {
+  tab = open_tab("/", browser: browser)
   tab.store(:unsent, "game", json.encode(saved))
   tab.reload()
   tab

@@ -1,12 +1,12 @@
 // The birthday that's being decided. Nothing changes in the game until `confirm`.
 import ./bracelet { Bracelet, Letter }
 import ./chimes
-import ./game { Forecast }
+import ./game { Forecast, GameId }
 import ./play
 
 // A choice is only good for the game and bracelet that it was made on, which another tab may
 // change.
-data Choice { seed: u32, bracelet: Bracelet, offer: Int? = none, gap: Int? = none }
+data Choice { game: GameId, bracelet: Bracelet, offer: Int? = none, gap: Int? = none }
 
 // An offer has a forecast for each gap.
 pub data Offer { key letter: Letter, forecasts: List<Forecast> }
@@ -15,7 +15,7 @@ pub data Plan { letter: Letter, gap: Int, forecast: Forecast }
 
 var choice: Choice? = none
 
-pub live is_on = @choice?.seed == play.current.seed and @choice?.bracelet == play.current.bracelet
+pub live is_on = @choice?.game == play.current.id() and @choice?.bracelet == play.current.bracelet
 pub live on_offer = if @is_on { weigh_offers() } else { List<Offer>() }
 pub live picked = picked_offer()
 pub live plan = full_plan()
@@ -39,7 +39,7 @@ fn full_plan() -> Plan? {
 
 pub fn begin() {
   play.interrupt()
-  @choice = Choice { seed: play.current.seed, bracelet: play.current.bracelet }
+  @choice = Choice { game: play.current.id(), bracelet: play.current.bracelet }
   play.show_stage()
 }
 

@@ -4,7 +4,7 @@ import ./box
 import ./bracelet { Letter }
 import ./charm_art { capital }
 import ./chimes
-import ./game { Game, Verdict }
+import ./game { Game, GameId, Verdict }
 import ./music { Note }
 import ./trail { Step, Trail }
 
@@ -39,10 +39,12 @@ pub var last_rung = ""
 
 pub live is_medley_playing = chimes.perform.running and @last_rung.is_empty()
 
-// This counts the letters that have been uncovered, by the game's seed and the hidden word.
-var hints = Map<(u32, Text), Int>()
+// This counts the letters that have been uncovered, by the game and the hidden word.
+var hints = Map<(GameId, Text), Int>()
 
-fn random_game() -> Game { Game(u32(Random.below(1_000_000_000))) }
+fn random_number() -> u32 { u32(Random.below(1_000_000_000)) }
+
+fn random_game() -> Game { Game(random_number()) }
 
 // Without this, a reload before the first word would bring different charms.
 task keep_first_game {
@@ -130,11 +132,11 @@ pub fn play_word(word: Str) {
   chimes.perform(music.tune(@current.bracelet, word))
 }
 
-pub fn uncovered(word: Str) -> Int { @hints.get((@current.seed, word)) else 0 }
+pub fn uncovered(word: Str) -> Int { @hints.get((@current.id(), word)) else 0 }
 
 // The last letter is never shown, but the tune gives it away to a good ear.
 pub fn hint(word: Str) {
-  @hints[(@current.seed, word)] = min(uncovered(word) + 1, word.size - 1)
+  @hints[(@current.id(), word)] = min(uncovered(word) + 1, word.size - 1)
   clear()
   chimes.perform(music.tune(@current.bracelet, word).map(note => Note { ..note, cue: none }))
 }
@@ -182,6 +184,11 @@ pub fn play_medley() {
 
 pub fn start_over(seen: Game) {
   fresh = random_game()
+  _ = change_as_seen(seen, it => it = copy fresh)
+}
+
+pub fn grow_again(seen: Game, model: Game) {
+  fresh = model.grown_again(random_number())
   _ = change_as_seen(seen, it => it = copy fresh)
 }
 

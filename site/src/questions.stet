@@ -1,6 +1,8 @@
 // These steps can't be undone, so they ask first.
+import router
 import widgets/dialog
 import ./box
+import ./game { Game }
 import ./heirlooms { Row }
 import ./names
 import ./party
@@ -23,6 +25,23 @@ pub fn ask_to_start_over() {
   if not is_sure { return }
   party.leave()
   play.start_over(seen)
+}
+
+pub fn ask_to_grow_again(model: Game) {
+  seen = copy play.current
+  if not seen.is_finished or not box.has_saved(seen) or play.is_save_unreadable {
+    is_sure = await dialog.confirm(
+      "Replace your game?",
+      detail: "The bracelet that you’ve been growing, and its words, will be gone.",
+      accept: "Replace it",
+      decline: "Keep my game",
+      is_destructive: true,
+    )
+    if not is_sure { return }
+  }
+
+  router.push("/")
+  play.grow_again(seen, model)
 }
 
 pub fn ask_to_finish() {

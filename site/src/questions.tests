@@ -1,8 +1,9 @@
 import json
-import test_tabs { css }
+import test_tabs { BrowserTab, css, open_tab }
 import ./game { Game }
-import ./helpers { finished, game_with }
-import ./page_helpers { SilentSpeaker, open_game, shown }
+import ./gift { Gift }
+import ./helpers { finished, game_with, tea_childhood }
+import ./page_helpers { SilentSpeaker, boxed, open_game, open_latest, shown, spell }
 import ./speaker { Speaker }
 
 with test_tabs, Speaker = SilentSpeaker {}
@@ -41,4 +42,76 @@ test "a step that can't be undone is only taken on the game that it was asked ab
   expect tab.stored(:unsent, "game") == json.encode(newer)
   expect tab.count(css(".confetti")) == 0 and Speaker.play.calls.size == played
   expect tab.is_visible("Another tab changed the game. Look, and try again.")
+}
+
+test "growing a bracelet or a gift again asks before it replaces an unfinished game" {
+  _ = open_game(tea_childhood())
+  tab = open_game(game_with("teaqqqqq", "tea"))
+  tab.click("Hint for a word of 3 letters")
+  at_five = tab.stored(:unsent, "game")
+  if each(false, true) {
+    tab.visit("/#" + gift.wrap(Gift { name: "", game: tea_childhood(seed: 2) }))
+  } else {
+    open_latest(tab)
+  }
+
+  tab.click("Grow it again")
+  tab.click("Keep my game")
+  expect tab.stored(:unsent, "game") == at_five
+  tab.click("Grow it again")
+  tab.click("Replace it")
+  expect shown(tab, ".charm, h2, .sheet li") == "T E A Newborn ••• ••• ••• ••• •••"
+  expect boxed(tab).size == 1
+}
+
+test "a tab drops its hints and its birthday when another grows the same start again" {
+  tab = open_game(tea_childhood())
+  open_latest(tab)
+  tab.click("Grow it again")
+  for target in [css(".hiding li:first-child button"), "Turn one"] { tab.click(target) }
+
+  other = open_tab("/")
+  open_latest(other)
+  other.click("Grow it again")
+  other.click("Replace it")
+  expect shown(tab, "h2, .sheet li") == "Newborn ••• ••• ••• ••• •••"
+}
+
+test "growing again doesn't replace a game that this tab hasn't heard of" {
+  tab = open_game(tea_childhood())
+  open_latest(tab)
+  newer = json.encode(game_with("stare", "star"))
+  tab.store(:unsent, "game", newer, is_heard: false)
+  tab.click("Grow it again")
+  expect tab.stored(:unsent, "game") == newer
+  expect tab.is_visible("Another tab changed the game. Look, and try again.")
+}
+
+// Plays a game that begins as T E A, never parting T from E, and returns each birthday's offers.
+fn grow_up(tab: BrowserTab, last_word: Str) -> List<Text> {
+  var offered = List<Text>()
+  spell(tab, "tea")
+  for age in 0..18 {
+    tab.click(css("footer .primary"))
+    offered.push(shown(tab, ".offer text"))
+    tab.click(css(".offer:nth-child({age % 3 + 1})"))
+    tab.click(css("[data-gap='{1 + age * 7 % (age + 2)}']"))
+    tab.click("Add the charm")
+  }
+
+  spell(tab, last_word)
+  tab.click("Close the clasp and listen")
+  tab.click("Close it")
+  offered
+}
+
+test "a bracelet that's grown again has the same offers, and is only kept too if a find differs" {
+  set_time_limit(240s)
+  tab = open_game(game_with("tea"))
+  offered = grow_up(tab, "")
+  for (last_word, bracelets) in [("", 1), ("tee", 2)] {
+    open_latest(tab)
+    tab.click("Grow it again")
+    expect grow_up(tab, last_word) == offered and boxed(tab).size == bracelets
+  }
 }

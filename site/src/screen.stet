@@ -2,12 +2,18 @@
 import router
 import ./box
 import ./chimes
+import ./gift { Gift }
 
-pub type Screen = game | box | kept(id: Text)
+pub type Screen = game | box | kept(id: Text) | gift(Gift) | bad_link
 
 pub live current = screen_at(router.fragment())
 
 fn screen_at(fragment: Str) -> Screen {
+  if gift.is_link(fragment) {
+    given = gift.unwrap(fragment) else return :bad_link
+    return :gift(given)
+  }
+
   ("box", id) = fragment.cut('=') else return :game
   row = box.rows.first_where(kept => kept.id == id) else return :box
   :kept(row.id)
@@ -17,5 +23,11 @@ task arrive {
   restart on @current
 
   chimes.stop()
-  if router.arrival != :loaded { Window.focus(if @current == :box { "box" } else { "stage" }) }
+  if router.arrival != :loaded { Window.focus(main_part(@current)) }
+}
+
+table main_part(shown: Screen) -> Str {
+  :box => "box"
+  :bad_link => "refusal"
+  else => "stage"
 }

@@ -1,0 +1,1 @@
+textarea { max-height: 8rem; word-break: break-all; }

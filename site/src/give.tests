@@ -1,0 +1,107 @@
+import test_tabs { BrowserTab, css, open_tab }
+import ./game { Game }
+import ./gift { Gift }
+import ./helpers { finished_with, fullest_childhood, game_with, tea_childhood }
+import ./page_helpers {
+  SilentSpeaker, boxed, close_the_clasp, last_notes, open_game, open_latest, remove_it, rename_to,
+  shown,
+}
+import ./speaker { Speaker }
+
+with test_tabs, Speaker = SilentSpeaker {}
+
+// Returns the link without its site.
+fn give_it(tab: BrowserTab) -> Text {
+  tab.click("Give this bracelet")
+  link = tab.value("Link")
+  expect tab.copied() == link and link.starts_with("http") and link.size < 2000
+  expect tab.is_visible("The link is copied. Send it to anyone you like.")
+  tab.click("Done")
+  link[link.find_last('/') else 0..]
+}
+
+test "a link opens in another browser with its name, years and notes, and only Keep it keeps it" {
+  set_time_limit(120s)
+  giver = open_game(tea_childhood())
+  open_latest(giver)
+  rename_to(giver, "  Zoë & 美咲 #1?  ")
+  link = give_it(giver)
+
+  tab = open_game(game_with("stareqqq", "star"), browser: "friend")
+  (screen_before, saved_before) = (tab.screen(), tab.stored(:unsent, "game"))
+  tab.visit(link)
+  expect shown(tab, "h2") == "Zoë & 美咲 #1?"
+  for age in 0..=18 {
+    giver.type("Age", "{age}")
+    tab.type("Age", "{age}")
+    expect shown(tab, ".charm, .sheet") == shown(giver, ".charm, .sheet")
+  }
+
+  giver.click("Play the medley")
+  notes = last_notes()
+  tab.click("Play the medley")
+  expect Speaker.play.calls.size == 2 and last_notes() == notes
+  expect boxed(open_tab("/", browser: "friend")).is_empty()
+
+  tab.click("Keep it")
+  expect shown(tab, ".tile h3, .gift") == "Zoë & 美咲 #1? A gift"
+  tab.click("Back to my game")
+  expect tab.screen() == screen_before and tab.stored(:unsent, "game") == saved_before
+}
+
+fn medley_of(words: Int) -> Game {
+  fullest = fullest_childhood()
+  finished_with(fullest.bracelet, fullest.kept()[..words])
+}
+
+test "a gift doesn't count toward the record, and is only kept once, under any name" {
+  set_time_limit(120s)
+  link = "/#" + gift.wrap(Gift { name: "For you", game: medley_of(78) })
+  tab = open_tab("/")
+  close_the_clasp(tab, medley_of(40))
+  tab.visit(link)
+  tab.click("Keep it")
+  expect tab.texts(css(".tile p")) == ["A medley of 78 words", "A medley of 40 words"]
+  open_latest(tab)
+  tab.click("Play the medley")
+  rename_to(tab, "Gran's")
+  expect tab.stored(:unsent, "longest-medley") == "40"
+
+  tab.visit(link)
+  tab.click("Keep it")
+  expect tab.is_visible("You have this one already, as “Gran's”.")
+  expect boxed(tab) == ["Gran's", "The TEA bracelet"]
+  open_latest(tab)
+  rename_to(tab, "   ")
+  expect shown(tab, "h2") == "The TEA bracelet"
+}
+
+test "a player's own link doesn't make their bracelet a gift, and still opens once it's removed" {
+  tab = open_game(tea_childhood())
+  open_latest(tab)
+  link = give_it(tab)
+  tab.visit(link)
+  tab.click("Keep it")
+  expect boxed(tab).size == 1 and tab.count(css(".gift")) == 0
+  open_latest(tab)
+  remove_it(tab)
+  tab.visit(link)
+  expect shown(tab, "h2, .medley li") == "The TEA bracelet TEA EAT EATS" and boxed(tab).is_empty()
+}
+
+test "a bad link is refused with a message, and the game and the box stay as they were" {
+  set_time_limit(120s)
+  good = "/#" + gift.wrap(Gift { name: "For you", game: tea_childhood(seed: 2) })
+
+  // These two have the right checksums. gift.tests shows how they're made.
+  twenty_charms = "/#gift=hN8wKrXBxensQECBqTi0ArQWObUAGHEBGHECGHEDGHEEGHEFGHEGGHEHGHEIGHEJGHEKGHELGHEMGHENGHEOGHEPGHEQGHERGHESGHETGHEBccba8c0a"
+  east_at_zero = "/#gift=hN8wKrXBxensQE8ADHgADIsADJ4AKJkAKJuBqTi1ArQWObUAGHQBGGUCGGEEGHQDGHMFGHEGGHEHGHEIGHEJGHEKGHELGHEMGHENGHEOGHEPGHEQGHERGHESGHETGHEUGHEB86bdc7a1"
+
+  tab = open_game(tea_childhood())
+  saved = open_game(game_with("stareqqq", "star")).stored(:unsent, "game")
+  for link in [good[..good.size - 1], good[..good.size / 2], twenty_charms, east_at_zero] {
+    tab.visit(link)
+    expect tab.is_visible("This gift can’t be opened") and tab.count(css(".charm")) == 0
+    expect boxed(tab) == ["The TEA bracelet"] and tab.stored(:unsent, "game") == saved
+  }
+}
