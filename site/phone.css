@@ -29,7 +29,7 @@
   .page:has(.stage) .stage { grid-area: 1 / 1 / -1; }
   .page:has(.stage) .masthead { grid-area: 1 / 2; width: 100%; min-height: 0; margin-bottom: 0.4rem; }
   .page:has(.stage) .masthead h1 { font-size: 1.1rem; }
-  .page:has(.stage) .candles { display: none; }
+  .page:has(.stage) :is(.candles, h1:has(+ .back)) { display: none; }
   .page:has(.stage) .troubles { grid-area: 2 / 2; }
   .page:has(.stage) .troubles p { margin-bottom: 0.4rem; }
   .page:has(.stage) .paper { grid-area: 3 / 2; height: auto; }

@@ -84,6 +84,7 @@ test "a bracelet that can't be saved is reported, and is saved once there's room
   tab.set_storage_full(true)
   tab.click("Close the clasp and listen")
   expect tab.has_text(css(".trouble"), "jewelry box couldn’t be saved")
+  expect tab.count(css(".paper a")) == 0
   tab.click("Begin a new bracelet")
   expect tab.is_visible("This one and its words will be gone.")
   tab.click("Keep this one")
@@ -91,7 +92,7 @@ test "a bracelet that can't be saved is reported, and is saved once there's room
 
   tab.set_storage_full(false)
   tab.click("Try again")
-  expect tab.count(css(".trouble")) == 0
+  expect tab.count(css(".trouble")) == 0 and shown(tab, ".paper a") == "your jewelry box"
   expect boxed(open_tab("/")) == ["The QQQ bracelet", "The TEA bracelet"]
 }
 

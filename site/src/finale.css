@@ -4,3 +4,4 @@
 .lyric b, .tally { color: var(--gold); font-weight: inherit; text-shadow: 0 0 3cqw #f0cd8070; }
 .caption { font: italic 1.25em var(--font-heading); }
 .billing + button { border-radius: 2rem; }
+a { color: var(--primary); }

@@ -1,5 +1,6 @@
 // The end of a childhood, when the bracelet plays the words that it can still spell.
 import icons { Icon }
+import ./box
 import ./bracelet { Bracelet }
 import ./chimes
 import ./diary { LostWords, WordButton }
@@ -94,6 +95,9 @@ pub view Program() {
       <p>
         "You found {play.current.finds.size.with_noun("word", "words")}, and kept {play.kept.size}."
       </p>
+      if box.has_saved(play.current) {
+        <p>"It’s safe in " <a href="/#box">"your jewelry box"</a> "."</p>
+      }
     </header>
     <div class="sheet">
       <WordList

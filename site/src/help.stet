@@ -16,6 +16,10 @@ pub view Help(on.close) {
         <b>"Listen. "</b>
         "At eighteen, the bracelet plays every word of yours that it can still spell. How long can you make the medley?"
       </p>
+      <p>
+        <b>"Keep. "</b>
+        "A finished bracelet goes in your jewelry box, under the gem at the top. There you can look back through its years, give it away, or grow it again."
+      </p>
       <p class="aside">
         "You can type, too. "
         <kbd>"Enter"</kbd>

@@ -18,7 +18,12 @@ pub view Masthead() {
       <a class="button ghost back" href="/"><Icon name={icons.arrow_left}/>"Back to my game"</a>
     }
     <div class="tools">
-      <a class="button ghost icon" href="/#box" aria-label="Open the jewelry box">
+      <a
+        class="button ghost icon"
+        href="/#box"
+        aria-label="Open the jewelry box"
+        title="Jewelry box"
+      >
         <Icon name={icons.gem}/>
       </a>
       <button
