@@ -12,6 +12,9 @@ ul {
 
 li { margin: 0; }
 
+/* A hundred bracelets have thousands of charms, so the later ones wait until they're in sight. */
+li:nth-child(n + 13) { content-visibility: auto; contain-intrinsic-height: auto 14rem; }
+
 .tile {
   position: relative;
   display: block;
