@@ -23,7 +23,11 @@ claim before play.grow_again(seen, _) { seen.is_finished or dialog.confirm retur
 claim before box.remove(_) { dialog.confirm returned true }
 
 view Page() {
-  <div class="page dark" class.deciding={party.is_on and screen.current == :game} on.keydown={press(event)}>
+  <div
+    class="page dark"
+    class.deciding={party.is_on and screen.current == :game}
+    on.keydown={press(event)}
+  >
     <Paints/>
     <Masthead/>
     <Troubles/>

@@ -15,7 +15,9 @@ pub view BoxList() {
         "{box.unreadable.with_noun("bracelet", "bracelets")} can’t be read. Nothing has been erased."
       </p>
     } else if box.rows.is_empty() and not box.is_loading and not box.is_unavailable {
-      <p class="muted">"It’s empty. Close the clasp at eighteen, and your bracelet will be kept here."</p>
+      <p class="muted">
+        "It’s empty. Close the clasp at eighteen, and your bracelet will be kept here."
+      </p>
     }
     <ul>
       for row in box.rows { <li><Tile row={row}/></li> }
@@ -30,14 +32,20 @@ view Tile(row: Row) {
     <Picture strand={game.bracelet}/>
     <h3 dir="auto">{names.title(row.heirloom.name, game.bracelet)}</h3>
     <p>"A medley of {game.kept().size.with_noun("word", "words")}"</p>
-    if row.heirloom.is_gift { <span class="gift"><Icon name={icons.gift}/>"A gift"</span> }
+    if row.heirloom.is_gift {
+      <span class="gift"><Icon name={icons.gift}/>"A gift"</span>
+    }
   </a>
 }
 
 view Picture(strand: Bracelet) {
   ring = Ring(strand.size())
 
-  <div class="picture" role="img" aria-label={strand.charms.map(charm => capital(charm.letter)).join(" ")}>
+  <div
+    class="picture"
+    role="img"
+    aria-label={strand.charms.map(charm => capital(charm.letter)).join(" ")}
+  >
     <svg viewBox="0 0 100 100" aria-hidden="true">
       <circle cx="50" cy={50.0 - ring.drop()} r={ring.radius}/>
     </svg>

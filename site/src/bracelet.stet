@@ -59,6 +59,7 @@ pub fn Bracelet.with_charm(self, letter: Letter, gap: Int) -> Bracelet {
 // Returns the bracelet as it was at this age.
 pub fn Bracelet.at_age(self, age: Int) -> Bracelet {
   require 0 <= age <= @age()
+  claim result.age() == age
 
   size = first_charms + age
   proof pigeonhole_in_range(

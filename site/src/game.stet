@@ -92,6 +92,15 @@ pub fn Game.finished_from(seed: u32, bracelet: Bracelet, finds: [Find]) -> Game?
     game.is_finished and game.seed == seed and game.bracelet == bracelet and game.finds == finds
   }
 
+  claim every game: Game {
+    if game.is_finished
+        and game.seed == seed
+        and game.bracelet == bracelet
+        and game.finds == finds {
+      result == game
+    }
+  }
+
   if bracelet.age() != last_age { return none }
   for i, find in finds {
     if not dictionary.is_word(find.word) { return none }

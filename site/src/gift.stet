@@ -9,7 +9,6 @@ import ./names { Name }
 
 const prefix = "gift="
 const checksum_size = 8
-const bytes_per_find = 3
 
 pub data Gift { name: Name, game: Game }
 
@@ -38,29 +37,37 @@ fn pack(gift: Gift) -> Parcel {
   require gift.game.is_finished
   claim unpack(result) == gift
 
-  var finds = List<u8>()
-  for find in gift.game.finds {
-    code = find_code.encode(gift.game.bracelet, find)
-    finds.extend([u8(code / 65536), u8(code / 256 % 256), u8(code % 256)])
-  }
-
+  finds = to_bytes(find_code.encode_all(gift.game.bracelet, gift.game.finds))
   Parcel { name: gift.name, seed: gift.game.seed, bracelet: gift.game.bracelet, finds }
 }
 
-fn code_at(finds: [u8], index: Int) -> Size {
-  at = index * bytes_per_find
-  Int(finds[at]) * 65536 + Int(finds[at + 1]) * 256 + finds[at + 2]
+fn unpack(parcel: Parcel) -> Gift? {
+  finds = try find_code.decode_all(parcel.bracelet, try from_bytes(parcel.finds))
+  Gift { name: parcel.name, game: try Game.finished_from(parcel.seed, parcel.bracelet, finds) }
 }
 
-fn unpack(parcel: Parcel) -> Gift? {
-  if parcel.finds.size % bytes_per_find != 0 { return none }
+// Each find's code takes three bytes.
+fn to_bytes(codes: [Size]) -> List<u8> {
+  claim result.size == codes.size * 3 and from_bytes(result) == codes
 
-  var finds = List<Find>()
-  for index in 0..parcel.finds.size / bytes_per_find {
-    finds.push(try find_code.decode(parcel.bracelet, code_at(parcel.finds, index)))
+  var packed = List<u8>()
+  for at, code in codes {
+    invariant packed.size == at * 3
+      and every index in 0..at { code_at(packed, index) == codes[index] }
+
+    packed.extend([u8(code / 65536), u8(code / 256 % 256), u8(code % 256)])
   }
 
-  Gift { name: parcel.name, game: try Game.finished_from(parcel.seed, parcel.bracelet, finds) }
+  packed
+}
+
+fn from_bytes(packed: [u8]) -> List<Size>? {
+  if packed.size % 3 != 0 { return none }
+  List.filled_by(packed.size / 3, index => code_at(packed, index))
+}
+
+fn code_at(packed: [u8], index: Int) -> Size {
+  Int(packed[index * 3]) * 65536 + Int(packed[index * 3 + 1]) * 256 + packed[index * 3 + 2]
 }
 
 // The checksum catches a character that's been changed. It's in hex, so that a link never ends in

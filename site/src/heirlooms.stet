@@ -13,7 +13,11 @@ pub type Entry = kept(Heirloom) | removed
 pub Entry is Json
 
 pub fn Entry.rename(edit self, name: Name) {
-  claim if old self is :kept(was) { self == Entry.kept(Heirloom { ..was, name }) } else { self == Entry.removed }
+  claim if old self is :kept(was) {
+    self == Entry.kept(Heirloom { ..was, name })
+  } else {
+    self == Entry.removed
+  }
 
   if edit self is :kept(heirloom) { heirloom.name = name }
 }
@@ -40,6 +44,10 @@ pub fn listing(entries: Map<Text, Entry>) -> List<Row> {
 
   var rows = List<Row>()
   for id, entry in entries {
+    invariant every row: Row {
+      rows.has(row) == (entries.get(row.id) == Entry.kept(row.heirloom) and not _rest.has(row.id))
+    }
+
     if entry is :kept(heirloom) { rows.push(Row { id, heirloom }) }
   }
 

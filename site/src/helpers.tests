@@ -47,7 +47,9 @@ pub fn fullest_childhood() -> Game {
       if not finds.any(find => find.word == word) { finds.push(Find { word, age }) }
     }
 
-    if age < 18 { strand = strand.with_charm("rsdolsepedoleamibd"[age], gaps[age]) }
+    if age < 18 {
+      strand = strand.with_charm("rsdolsepedoleamibd"[age], gaps[age])
+    }
   }
 
   finished_with(strand, finds)

@@ -1,6 +1,6 @@
 // Looks back at each year of a childhood. Nothing is saved for this, since a charm's number says
 // when it came, and a find has its age.
-import ./bracelet { Bracelet, Letter }
+import ./bracelet { Bracelet, Letter, a_birthday_leaves_the_past_alone }
 import ./game { Age, Find, Game }
 
 // `lost` and `regained` are the doing of the birthday that began the year.
@@ -26,6 +26,7 @@ pub fn look_back(game: Game, age: Age) -> Year {
     result.bracelet == game.bracelet and result.medley == game.kept()
   }
 
+  prove game.bracelet.at_age(game.age()) == game.bracelet
   (before, after) = (game.bracelet.at_age(max(age - 1, 0)), game.bracelet.at_age(age))
   earlier = game.finds.filter(find => find.age < age)
   Year {
@@ -46,6 +47,11 @@ pub proof fn a_birthday_matches_its_warning(before: Game, after: Game, letter: L
   require after.bracelet == before.bracelet.with_charm(letter, gap) and after.finds == before.finds
   claim look_back(after, after.age()).lost == before.forecast(letter, gap).lost
   claim look_back(after, after.age()).regained == before.forecast(letter, gap).regained
+
+  a_birthday_leaves_the_past_alone(before.bracelet, letter, gap)
+  prove after.bracelet.at_age(after.age()) == after.bracelet
+  prove after.bracelet.at_age(after.age() - 1) == before.bracelet
+  prove after.finds.filter(find => find.age < after.age()) == before.finds
 }
 
 // It stays that way through the only two moves that change the charms or the finds.
@@ -59,6 +65,10 @@ pub proof fn a_birthday_changes_no_memory(
   require before.bracelet.has_room_at(gap) and age <= before.age()
   require after.bracelet == before.bracelet.with_charm(letter, gap) and after.finds == before.finds
   claim look_back(after, age) == look_back(before, age)
+
+  a_birthday_leaves_the_past_alone(before.bracelet, letter, gap)
+  prove after.bracelet.at_age(age) == before.bracelet.at_age(age)
+  prove after.bracelet.at_age(max(age - 1, 0)) == before.bracelet.at_age(max(age - 1, 0))
 }
 
 pub proof fn a_find_changes_no_memory(before: Game, after: Game, find: Find, age: Age) {

@@ -25,7 +25,11 @@ pub fn shown(tab: BrowserTab, selector: Str) -> Text { tab.texts(css(selector)).
 
 // Puts a game of eighteen years on the stage with its clasp open, and closes it.
 pub fn close_the_clasp(tab: BrowserTab, grown: Game) {
-  tab.store(:unsent, "game", json.encode(grown).replace(`"is_finished":true`, `"is_finished":false`))
+  tab.store(
+    :unsent,
+    "game",
+    json.encode(grown).replace(`"is_finished":true`, `"is_finished":false`),
+  )
   tab.visit("/")
   tab.click("Close the clasp and listen")
   if tab.is_visible(css("dialog")) { tab.click("Close it") }

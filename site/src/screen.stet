@@ -27,7 +27,7 @@ task arrive {
 }
 
 table main_part(shown: Screen) -> Str {
-  :box => "box"
+  :box      => "box"
   :bad_link => "refusal"
-  else => "stage"
+  else      => "stage"
 }
