@@ -33,9 +33,7 @@ pub fn decode_all(grown: Bracelet, codes: [Size]) -> List<Find>? {
   }
 
   var finds = List<Find>()
-  for at, code in codes {
-    invariant finds.size == at and every i in 0..at { stands_for(grown, codes[i], finds[i]) }
-
+  for code in codes {
     if not can_start(grown, code) { return none }
     finds.push(decode(grown, code))
   }

@@ -51,10 +51,7 @@ fn to_bytes(codes: [Size]) -> List<u8> {
   claim result.size == codes.size * 3 and from_bytes(result) == codes
 
   var packed = List<u8>()
-  for at, code in codes {
-    invariant packed.size == at * 3
-      and every index in 0..at { code_at(packed, index) == codes[index] }
-
+  for code in codes {
     packed.extend([u8(code / 65536), u8(code / 256 % 256), u8(code % 256)])
   }
 

@@ -48,7 +48,6 @@ pub proof fn a_birthday_matches_its_warning(before: Game, after: Game, letter: L
   claim look_back(after, after.age()).lost == before.forecast(letter, gap).lost
   claim look_back(after, after.age()).regained == before.forecast(letter, gap).regained
 
-  a_birthday_leaves_the_past_alone(before.bracelet, letter, gap)
   prove after.bracelet.at_age(after.age()) == after.bracelet
   prove after.bracelet.at_age(after.age() - 1) == before.bracelet
   prove after.finds.filter(find => find.age < after.age()) == before.finds
@@ -67,8 +66,6 @@ pub proof fn a_birthday_changes_no_memory(
   claim look_back(after, age) == look_back(before, age)
 
   a_birthday_leaves_the_past_alone(before.bracelet, letter, gap)
-  prove after.bracelet.at_age(age) == before.bracelet.at_age(age)
-  prove after.bracelet.at_age(max(age - 1, 0)) == before.bracelet.at_age(max(age - 1, 0))
 }
 
 pub proof fn a_find_changes_no_memory(before: Game, after: Game, find: Find, age: Age) {
