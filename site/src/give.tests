@@ -1,6 +1,7 @@
 import test_tabs { BrowserTab, css, open_tab }
 import ./game { Game }
 import ./gift { Gift }
+import ./heirlooms { fingerprint }
 import ./helpers { finished_with, fullest_childhood, game_with, tea_childhood }
 import ./page_helpers {
   SilentSpeaker, boxed, close_the_clasp, last_notes, open_game, open_latest, remove_it, rename_to,
@@ -104,4 +105,31 @@ test "a bad link is refused with a message, and the game and the box stay as the
     expect tab.is_visible("This gift can’t be opened") and tab.count(css(".charm")) == 0
     expect boxed(tab) == ["The TEA bracelet"] and tab.stored(:unsent, "game") == saved
   }
+}
+
+test "a link brings back a damaged bracelet, and leaves the damaged copy alone" {
+  tab = open_game(tea_childhood())
+  open_latest(tab)
+  link = give_it(tab)
+  key = "box/{fingerprint(tea_childhood())}"
+  tab.store_file(key, "nonsense".bytes)
+  tab.visit(link)
+  tab.click("Keep it")
+  open_latest(tab)
+  expect shown(tab, ".medley li") == "TEA EAT EATS" and tab.stored_file(key)?.text() == "nonsense"
+}
+
+test "two tabs that have one gift open keep it once between them" {
+  link = "/#" + gift.wrap(Gift { name: "For you", game: tea_childhood() })
+  tabs = [open_tab(link), open_tab(link)]
+  for tab in tabs { tab.click("Keep it") }
+  expect tabs[1].is_visible("You have this one already, as “For you”.")
+  for tab in tabs { expect boxed(tab) == ["For you"] }
+}
+
+test "random clicks and reloads that begin at a gift never break the page" {
+  set_time_limit(240s)
+  tab = open_game(tea_childhood())
+  tab.visit("/#" + gift.wrap(Gift { name: "For you", game: tea_childhood(seed: 2) }))
+  tab.run_random_steps(100)
 }
