@@ -68,7 +68,11 @@ values to these rules.
 | The end | A game can be finished at eighteen and no sooner, and no word or birthday changes it after that. | That it's the game you were asked about is only tested. |
 | Tunes | No two charms have the same pitch and voice. A spellable word's tune is the chimes of charms that spell it, one for each letter, in order. | That a word rings on the charms that you just tapped is only tested, and so is the rhythm. |
 | The medley | Apart from the harp, it's exactly the tunes of the found words that can still be spelled, each once, in the order that they were found. No two letters start together. | The harp's notes, and that each word starts a bar, are only tested. |
-| Starting over | The page only calls `start_over` after a yes in a dialog. | It relies on Stet's experimental model of a page, accepts a yes to any question, and doesn't rule out other code that replaces the save. That it only erases the game you were asked about is tested. |
+| Starting over | The page only calls `start_over` after a yes in a dialog, and `grow_again` after a yes or on a finished game. | It relies on Stet's experimental model of a page, accepts a yes to any question, and doesn't rule out other code that replaces the save. That it only erases the game you were asked about is tested. |
+| Growing again | The new game has the same first charms and seed, and no finds. | That it deals the same offers, and has no hints, is only tested. |
+| Looking back | A birthday's lost and returning words are exactly its forecast's, and no later find or birthday changes them. A year has exactly the finds of that age, and its medley has those so far that it could spell, in order. The last year's are the game's own. | That a year marks the right charm is only tested. |
+| The box | It lists exactly the readable bracelets that match their fingerprints, latest first. A game is admitted exactly when no listed one equals it. It goes in unchanged, as the latest, and never in the place of another, even a damaged one. Renaming changes only the name. The page only calls `box.remove` after a yes in a dialog. | That a fingerprint shows damage is only tested. The claim on removing has the same limits as the one on starting over. |
+| Links | A link reads back as exactly the game and the name that it was made from. Any that's accepted holds a finished game that keeps to a save's rules. | Its length, and that one that's cut or altered is refused, are only tested. |
 
 These are checked each time that a save is read, and it's proved that play never breaks them:
 
@@ -78,14 +82,18 @@ These are checked each time that a save is read, and it's proved that play never
   repeated, from a later age, or out of order.
 
 If a save fails, the page says so and shows a stand-in, whose first move replaces it. So **don't remove
-a word from words.txt,** since that would cost anyone who had found it their game. saved/ has a copy of
-the list, and `stet check` stops at any change to its words. If you've only added some, run the
-`stet accept … Game:same` that it prints.
+a word from words.txt,** since that would cost anyone who had found it their game, their kept bracelet
+and its links. saved/ has a copy of the list, and `stet check` stops at any change to its words. If you've
+only added some, run the `stet accept … :same` that it prints.
 
 Moves and the record are saved in the storage area `:unsent`, which outlasts a crash. The stand-in
 comes from `:local`, which has the first bracelet that this browser was dealt, or the game that a
 release without `:unsent` saved. Rolling back to such a release shows that game, and moves that are
 made there are ignored once `:unsent` has one. If neither can be read, each reload deals new charms.
+
+The box has a record for each bracelet, under a fingerprint of its game. Removing one leaves a small
+mark there, so on a device that's quite full even that can't be saved, and the page says so. Saved
+boxes depend on the fingerprint, and given links on their format, so a test pins each of those.
 
 These are only tested:
 
@@ -95,6 +103,8 @@ These are only tested:
   the test moves. It checks each note's pitch and time, that a tap cuts a tune short, and that a muted
   page is silent, echo and all. No test uses a real sound device.
 - Saving. test/crash.py kills Chromium after each kind of move, and reads the game back.
+  test/full_box.py does the same to a box of over 100 bracelets, with over 200 finds each.
+- The rules for names, that a gift leaves the record alone, and that the box leaves the game alone.
 - Two tabs on one game, and the layout on a phone. If two tabs save within a few hundredths of a second
   of each other, one change may be lost, since a browser has no lock on its storage.
 
@@ -105,10 +115,14 @@ It's all in site/src, apart from the scripts in test/.
 | Part | Files |
 |-|-|
 | Rules | bracelet, trail, game, offers, links, dictionary and words.txt |
+| The box's rules | heirlooms, names and history, and gift and find_code for a link |
 | Sound | music composes, synth makes the samples, and speaker plays them |
-| State | play has the game, party has a birthday's choice, and chimes has what's ringing |
+| State | play has the game, party has a birthday's choice, box has the kept bracelets, screen has what's showing, and chimes has what's ringing |
 | Views | app, then spelling and diary, birthday and birthday_card, and finale, each on stage |
+| The box's views | box_list, then opened, with its album, rename and give |
 
 The page uses Stet's look, icons and dialogs. It leaves out extra/sortable, since old charms must
-never be reordered; widgets/shortcuts, since the letter keys are typing and not commands; and
-widgets/toasts, since the answer to a word belongs in the middle of the bracelet, where you're looking.
+never be reordered; widgets/shortcuts, since the letter keys are typing and not commands;
+extra/data_table, since the box is a tray of pictures in a fixed order; widgets/tabs, since nineteen
+ages fit a phone better as a slider; and widgets/toasts, since the answer to a word belongs in the
+middle of the bracelet, where you're looking, and a failed save has to show until it's mended.
