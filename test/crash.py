@@ -74,7 +74,8 @@ def test_every_move_outlasts_a_crash(address, disk):
 
     # The record only shows at the end of a game that falls short of it.
     with chromium.launch(address, disk) as browser:
-        tab = chromium.Tab(browser, None, "")
+        # Without the prelude, the stand-in is a random new game, which may look like the saved one.
+        tab = chromium.Tab(browser, None, prelude)
         expect_shown(tab, shown)
         for _ in range(18):
             have_a_birthday(tab)
