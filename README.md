@@ -70,7 +70,7 @@ values to these rules.
 | The medley | Apart from the harp, it's exactly the tunes of the found words that can still be spelled, each once, in the order that they were found. No two letters start together. | The harp's notes, and that each word starts a bar, are only tested. |
 | Starting over | The page only calls `start_over` after a yes in a dialog, and `grow_again` after a yes or on a finished game. | It relies on Stet's experimental model of a page, accepts a yes to any question, and doesn't rule out other code that replaces the save. That it only erases the game you were asked about is tested. |
 | Growing again | The new game has the same first charms and seed, and no finds. | That it deals the same offers, and has no hints, is only tested. |
-| Looking back | A birthday's lost and returning words are exactly its forecast's, and no later find or birthday changes them. A year has exactly the finds of that age, and its medley has those so far that it could spell, in order. The last year's are the game's own. | That a year marks the right charm is only tested. |
+| Looking back | A birthday's lost and returning words are exactly its forecast's, and no later find or birthday changes them. A year has exactly the finds of that age, and its medley has those so far that it could spell, in order. The last year's charms and medley are the game's own. | That a year marks the right charm is only tested. |
 | The box | It lists exactly the readable bracelets that match their fingerprints, latest first. A game is admitted exactly when no listed one equals it. It goes in unchanged, as the latest, and never in the place of another, even a damaged one. Renaming changes only the name. The page only calls `box.remove` after a yes in a dialog. | That a fingerprint shows damage is only tested. The claim on removing has the same limits as the one on starting over. |
 | Links | A link reads back as exactly the game and the name that it was made from. Any that's accepted holds a finished game that keeps to a save's rules. | Its length, and that one that's cut or altered is refused, are only tested. |
 
@@ -83,8 +83,8 @@ These are checked each time that a save is read, and it's proved that play never
 
 If a save fails, the page says so and shows a stand-in, whose first move replaces it. So **don't remove
 a word from words.txt,** since that would cost anyone who had found it their game, their kept bracelet
-and its links. saved/ has a copy of the list, and `stet check` stops at any change to its words. If you've
-only added some, run the `stet accept … :same` that it prints.
+and its links. saved/ has a copy of the list, and `stet check` stops at any change to its words. If
+you've only added some, run the `stet accept … :same` that it prints.
 
 Moves and the record are saved in the storage area `:unsent`, which outlasts a crash. The stand-in
 comes from `:local`, which has the first bracelet that this browser was dealt, or the game that a
