@@ -14,10 +14,13 @@ It's written in Stet, whose pages are experimental. It has only been tried in Ch
 
 ## Questions for the owner
 
-- **Should a player be able to throw away a bracelet that can't be read?** Today it stays, in case
-  another release can read it, and the box goes on saying so.
-- **Is 720 bytes enough for a name?** One character can carry any number of accents, so a link can
-  only be kept short if a name's bytes are limited too. That's room for 24 family emoji.
+- **Should a birthday be taken back once a word has been found since?** Today it's refused, and the
+  page says why. A game never forgets a find, and no find can be from a later age than the child's, so
+  one of those rules would have to go. If it's the first, should the word be dropped without a question?
+- **Should a birthday keep its offers when the one before it is played differently?** Today it does,
+  since taking back must never get different ones, though they were drawn for another bracelet. The one
+  exception keeps an older rule: if one of them would now open nothing, while a letter that isn't
+  offered would open a word, three are drawn afresh.
 
 ## How to play
 
@@ -25,6 +28,10 @@ It's written in Stet, whose pages are experimental. It has only been tried in Ch
   Escape clears them. Tap a blank in the diary to uncover a letter and hear that word's tune.
 - **Grow.** Have a birthday whenever you like. Try each of the three charms in any gap, see which
   words it would cost, and add one. Putting a birthday off doesn't change its offers.
+- **Take back.** From one to eighteen, *Take back this birthday* takes off the newest charm, with no
+  question, unless a word has been found since it came or the clasp is closed. The year before is as you
+  left it, apart from any letters that were waiting, and its birthday can be taken back in turn. A
+  birthday that's had again has the same offers, and a kept bracelet and its link show no sign of it.
 - **Listen.** At eighteen, find your last words and close the clasp. The medley plays them in the
   order that you found them, and you can tap the charms to join in.
 
@@ -38,11 +45,11 @@ changes the game while you decide to replace it or close the clasp, you're told 
 
 - **Keep.** A finished game goes in the box once, and stays until you remove it, which needs a yes and
   leaves the record alone. The box has no limit, and lists the latest arrival first. The page says if
-  a bracelet can't be saved or read, and the others still work.
+  a bracelet can't be saved or read, and the others still work. One that can't be read stays in the box.
 - **The same game** has the same seed, charms and finds, in the same order and at the same ages. The
   box holds one copy of it, with the name and the gift's mark of whichever came first.
-- **Name.** A name is trimmed, and has up to 24 characters as a reader would count them. A longer one
-  is refused, and a blank one brings back the default, such as "The TEA bracelet".
+- **Name.** A name is trimmed, and has up to 24 characters as a reader would count them, and 720
+  bytes. A longer one is refused, and a blank one brings back the default, such as "The TEA bracelet".
 - **Look back.** Each age shows its bracelet, its finds and its medley, and the words that its birthday
   lost and brought back, as the warning listed them. The newest charm is marked, except at age 0.
 - **Give.** A link holds the whole bracelet and its name after the `#`, so no server sees it. For 200
