@@ -42,7 +42,7 @@ pub fn Bracelet.age(self) -> Int { @charms.size - first_charms }
 
 pub fn Bracelet.has_room_at(self, gap: Int) -> Bool { @age() < last_age and 0 <= gap < @size() }
 
-// This is the only way that a bracelet changes.
+// This is the only way that a bracelet grows.
 pub fn Bracelet.with_charm(self, letter: Letter, gap: Int) -> Bracelet {
   require @has_room_at(gap)
   claim result.size() == @size() + 1

@@ -236,6 +236,19 @@ pub proof fn forecast_comes_true(before: Game, after: Game, letter: Letter, gap:
     == (after.kept().has(find) and not before.kept().has(find))
 }
 
+// A find is never forgotten, and can't be from a later age, so it holds its birthday in place.
+pub fn Game.can_take_back(self) -> Bool {
+  @age() > 0 and not @is_finished and not @finds.any(find => find.age == @age())
+}
+
+// Returns false, and changes nothing, if the latest birthday has to stay.
+pub fn Game.take_back(edit self) -> Bool {
+  if not @can_take_back() { return false }
+  @bracelet = @bracelet.at_age(@age() - 1)
+  @offers = next_offers(@bracelet, @finds, @seed)
+  true
+}
+
 pub fn Game.finish(edit self) {
   claim identical(self, Game { ..old self, is_finished: @age() == 18, regrowth: @regrowth })
 

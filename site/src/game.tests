@@ -1,4 +1,4 @@
-import ./helpers { game_with, words_of }
+import ./helpers { finished, game_with, strung, words_of }
 
 test "every first bracelet has at least five words to find" {
   game = Game(u32(each(0..first_letters.size)))
@@ -71,6 +71,37 @@ test "in a whole childhood, each forecast counts the words that then appear" {
   game.finish()
   expect game.is_finished and game.bracelet.size() == 21
   expect not game.celebrate('e', 0)
+}
+
+fn first_offer(game: Game) -> Letter { (game.offers else panic("no offers"))[0] }
+
+test "at every age, taking a birthday back leaves the charms, finds and offers as they were" {
+  set_time_limit(120s)
+  var game = Game(u32(each(0..2)))
+  for age in 0..18 {
+    for i, word in game.hidden() {
+      if i % 2 == 0 { expect game.ring(word) == :fresh }
+    }
+
+    before = copy game
+    expect game.celebrate(first_offer(game), age * 7 % (age + 3)) and game.take_back()
+    expect game.bracelet == before.bracelet and game.finds == before.finds
+    expect game.offers == before.offers and json.try_decode<Game>(json.encode(game)) == game
+    expect game.celebrate(first_offer(game), age * 5 % (age + 3))
+  }
+}
+
+test "nothing is taken back from a newborn, after a find, or once the game is finished" {
+  var game = each(game_with("tea"), game_with("teas", "tea"), finished(game_with("q".repeat(21))))
+  before = copy game
+  expect not game.take_back() and game == before
+}
+
+test "birthdays can be taken back as far as the latest find" {
+  var game = game_with("teas", "tea")
+  for _ in 0..3 { expect game.celebrate(first_offer(game), 0) }
+  for _ in 0..3 { expect game.take_back() }
+  expect not game.take_back() and game.bracelet == strung("teas") and words_of(game.finds) == "tea"
 }
 
 test "a saved game that breaks the rules isn't read" {
