@@ -1,25 +1,11 @@
-import json
 import test_tabs { BrowserTab, css, open_tab }
-import ./game { Game }
-import ./helpers { game_with }
+import ./helpers { game_with, offering }
 import ./page_helpers {
-  SilentSpeaker, are_all_inside, open_game, screen_of, shown, spell, type_letters,
+  SilentSpeaker, are_all_inside, open_game, screen_of, shown, spell, try_charm, type_letters,
 }
 import ./speaker { Speaker }
 
 with test_tabs, Speaker = SilentSpeaker {}
-
-// Only a saved game can be given offers of the test's own choosing.
-fn offering(letters: Str, saved: Game) -> Game {
-  drawn = json.encode(saved.offers)
-  chosen = json.encode(letters.bytes.map(letter => bracelet.Letter(letter)))
-  json.decode<Game>(json.encode(saved).replace(drawn, chosen))
-}
-
-fn try_charm(tab: BrowserTab, offer: Int, gap: Int) {
-  tab.click(css(".offer:nth-child({offer + 1})"))
-  tab.click(css("[data-gap='{gap}']"))
-}
 
 fn open_birthday() -> BrowserTab {
   tab = open_game(offering("rqz", game_with("tea", "tea tee tat ate")))

@@ -56,6 +56,10 @@ pub fn Bracelet.with_charm(self, letter: Letter, gap: Int) -> Bracelet {
   Bracelet { charms }
 }
 
+pub fn Bracelet.newest(self) -> Charm {
+  @charms.max_by(charm => charm.serial) else panic("A bracelet always has charms.")
+}
+
 // Returns the bracelet as it was at this age.
 pub fn Bracelet.at_age(self, age: Int) -> Bracelet {
   require 0 <= age <= @age()

@@ -13,7 +13,12 @@ pub view Diary() {
 
   <aside class="paper" aria-label="Diary">
     <header>
-      <h2>{years.name(age)}</h2>
+      <div class="year">
+        <h2>{years.name(age)}</h2>
+        if age > 0 {
+          <button class="link" on.click={party.take_back()}>"Take back this birthday"</button>
+        }
+      </div>
       <p>{years.story(age)}</p>
     </header>
     <div class="sheet">

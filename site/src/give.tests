@@ -1,25 +1,15 @@
-import test_tabs { BrowserTab, css, open_tab }
+import test_tabs { css, open_tab }
 import ./game { Game }
 import ./gift { Gift }
 import ./heirlooms { fingerprint }
 import ./helpers { finished_with, fullest_childhood, game_with, tea_childhood }
 import ./page_helpers {
-  SilentSpeaker, boxed, close_the_clasp, last_notes, open_game, open_latest, remove_it, rename_to,
-  shown,
+  SilentSpeaker, boxed, close_the_clasp, give_it, last_notes, open_game, open_latest, remove_it,
+  rename_to, shown,
 }
 import ./speaker { Speaker }
 
 with test_tabs, Speaker = SilentSpeaker {}
-
-// Returns the link without its site.
-fn give_it(tab: BrowserTab) -> Text {
-  tab.click("Give this bracelet")
-  link = tab.value("Link")
-  expect tab.copied() == link and link.starts_with("http") and link.size < 2000
-  expect tab.is_visible("The link is copied. Send it to anyone you like.")
-  tab.click("Done")
-  link[link.find_last('/') else 0..]
-}
 
 test "a link opens in another browser with its name, years and notes, and only Keep it keeps it" {
   set_time_limit(120s)

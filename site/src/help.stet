@@ -13,6 +13,10 @@ pub view Help(on.close) {
         "Have a birthday whenever you like, and add one of three charms. It opens new words, but parts two neighbors. You’ll see which of your words that would cost before you decide."
       </p>
       <p>
+        <b>"Take back. "</b>
+        "Wrong gap? Press “Take back this birthday” in the diary, before you find another word."
+      </p>
+      <p>
         <b>"Listen. "</b>
         "At eighteen, the bracelet plays every word of yours that it can still spell. How long can you make the medley?"
       </p>

@@ -1,5 +1,5 @@
 import json
-import ./bracelet { Bracelet }
+import ./bracelet { Bracelet, Letter }
 import ./dictionary
 import ./game { Age, Find, Game }
 
@@ -15,6 +15,13 @@ pub fn game_with(letters: Str, found: Str = "") -> Game {
   var played = Game.starting_with(strung(letters), 1)
   for word in found.words() { expect played.ring(word) == :fresh }
   played
+}
+
+// Only a saved game can be given offers of the test's own choosing.
+pub fn offering(letters: Str, saved: Game) -> Game {
+  drawn = json.encode(saved.offers)
+  chosen = json.encode(letters.bytes.map(letter => Letter(letter)))
+  json.decode<Game>(json.encode(saved).replace(drawn, chosen))
 }
 
 pub fn finished(take played: Game) -> Game {

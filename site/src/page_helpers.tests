@@ -20,6 +20,11 @@ pub fn spell(tab: BrowserTab, word: Str) {
   tab.press("enter")
 }
 
+pub fn try_charm(tab: BrowserTab, offer: Int, gap: Int) {
+  tab.click(css(".offer:nth-child({offer + 1})"))
+  tab.click(css("[data-gap='{gap}']"))
+}
+
 // Returns the text of everything that matches, with spaces between.
 pub fn shown(tab: BrowserTab, selector: Str) -> Text { tab.texts(css(selector)).join(" ") }
 
@@ -55,6 +60,16 @@ pub fn rename_to(tab: BrowserTab, name: Str) {
   tab.click("Rename")
   tab.type("Name", name)
   tab.press("enter")
+}
+
+// Returns the link without its site.
+pub fn give_it(tab: BrowserTab) -> Text {
+  tab.click("Give this bracelet")
+  link = tab.value("Link")
+  expect tab.copied() == link and link.starts_with("http") and link.size < 2000
+  expect tab.is_visible("The link is copied. Send it to anyone you like.")
+  tab.click("Done")
+  link[link.find_last('/') else 0..]
 }
 
 pub fn remove_it(tab: BrowserTab) {

@@ -20,6 +20,13 @@ pub live on_offer = if @is_on { weigh_offers() } else { List<Offer>() }
 pub live picked = picked_offer()
 pub live plan = full_plan()
 
+// Otherwise a choice that another tab had overtaken would return if that birthday were taken back.
+task forget_stale_choice {
+  run while not @is_on
+
+  @choice = none
+}
+
 fn weigh_offers() -> List<Offer> {
   letters = play.current.offers else return []
   gaps = play.current.bracelet.size()
@@ -62,6 +69,11 @@ pub fn confirm() {
   chosen = copy @plan else return
   leave()
   if play.add_charm(chosen.letter, chosen.gap) { cheer() }
+}
+
+pub fn take_back() {
+  cheer.stop()
+  play.take_back()
 }
 
 // Confetti falls while this runs.

@@ -168,6 +168,23 @@ pub fn add_charm(letter: Letter, gap: Int) -> Bool {
   is_added
 }
 
+pub fn take_back() {
+  seen = copy @current
+  if not seen.can_take_back() {
+    chimes.refuse()
+    @notice = "You’ve found a word since this birthday, so it has to stay."
+    return show_stage()
+  }
+
+  is_taken_back = change_as_seen(seen, it => {
+    if not it.take_back() { panic("This game's birthday could be taken back.") }
+  })
+
+  if is_taken_back {
+    @notice = "The letter {capital(seen.bracelet.newest().letter)} came off."
+  }
+}
+
 pub fn finish(seen: Game) {
   if not change_as_seen(seen, it => it.finish()) { return }
   box.keep_own(@current)
