@@ -28,10 +28,16 @@ pub type Game {
   pub readonly finds: List<Find> = [],
   // These are drawn once a year, so putting a birthday off never gets better ones.
   pub readonly offers: Offers?,
+  // Each birthday that's been had keeps its first offers, under the age before it, in case it's had
+  // again. A save from before birthdays could be taken back lacks some. They go when the clasp
+  // closes.
+  first_offers: Map<Age, Offers>? = none,
   pub readonly is_finished: Bool = false,
 }
   claim (@offers is none) == (@bracelet.age() == last_age)
-  claim if @is_finished { @bracelet.age() == last_age and @regrowth is none }
+  claim if @is_finished {
+    @bracelet.age() == last_age and @regrowth is none and @first_offers is none
+  }
   // allow(slow-guard): A game has a few hundred finds at most.
   claim every later in 0..@finds.size {
     every earlier in 0..later { @finds[earlier].word != @finds[later].word }
@@ -76,7 +82,7 @@ pub fn Game.new(seed: u32) -> Game {
 pub fn Game.starting_with(bracelet: Bracelet, seed: u32) -> Game {
   claim result.has_good_offers()
 
-  Game { seed, bracelet, offers: next_offers(bracelet, [], seed) }
+  Game { seed, bracelet, offers: next_offers(bracelet, [], seed, none) }
 }
 
 pub fn Game.grown_again(self, regrowth: u32) -> Game {
@@ -113,11 +119,24 @@ pub fn Game.finished_from(seed: u32, bracelet: Bracelet, finds: [Find]) -> Game?
   Game { seed, bracelet, finds, offers: none, is_finished: true }
 }
 
-fn next_offers(bracelet: Bracelet, finds: [Find], seed: u32) -> Offers? {
+// A birthday that's been had before has its first offers again, if they still favor new words.
+fn next_offers(bracelet: Bracelet, finds: [Find], seed: u32, first: Offers?) -> Offers? {
   if bracelet.age() == last_age { return none }
 
+  found = finds.filter(find => find.age < bracelet.age()).map(find => find.word)
+  if first is some(offered) and offers.are_good(offered, bracelet, found) { return offered }
+
   var rng = random.stream(seed, bracelet.age())
-  offers.draw(bracelet, finds.map(find => find.word), edit rng)
+  offers.draw(bracelet, found, edit rng)
+}
+
+fn Game.first_offered(self, age: Age) -> Offers? { (try @first_offers).get(age) }
+
+fn Game.remember_offers(edit self) {
+  offered = copy @offers else return
+  var remembered = @first_offers else Map<Age, Offers>()
+  if not remembered.has(@age()) { remembered[@age()] = offered }
+  @first_offers = remembered
 }
 
 pub fn Game.id(self) -> GameId { GameId { seed: @seed, regrowth: @regrowth } }
@@ -221,8 +240,10 @@ pub fn Game.celebrate(edit self, letter: Letter, gap: Int) -> Bool {
   claim if result { @has_good_offers() }
 
   if not @can_add(letter, gap) { return false }
-  @bracelet = @bracelet.with_charm(letter, gap)
-  @offers = next_offers(@bracelet, @finds, @seed)
+  @remember_offers()
+  grown = @bracelet.with_charm(letter, gap)
+  @offers = next_offers(grown, @finds, @seed, @first_offered(grown.age()))
+  @bracelet = grown
   true
 }
 
@@ -244,15 +265,25 @@ pub fn Game.can_take_back(self) -> Bool {
 // Returns false, and changes nothing, if the latest birthday has to stay.
 pub fn Game.take_back(edit self) -> Bool {
   if not @can_take_back() { return false }
-  @bracelet = @bracelet.at_age(@age() - 1)
-  @offers = next_offers(@bracelet, @finds, @seed)
+  younger = @bracelet.at_age(@age() - 1)
+  @offers = next_offers(younger, @finds, @seed, @first_offered(younger.age()))
+  @bracelet = younger
+  @remember_offers()
   true
 }
 
 pub fn Game.finish(edit self) {
-  claim identical(self, Game { ..old self, is_finished: @age() == 18, regrowth: @regrowth })
+  claim identical(self, Game {
+    ..old self,
+    is_finished: @age() == 18,
+    regrowth: @regrowth,
+    first_offers: @first_offers,
+  })
+
+  claim @is_finished or identical(self, old self)
 
   if @age() < last_age { return }
   @is_finished = true
   @regrowth = none
+  @first_offers = none
 }

@@ -77,6 +77,7 @@ fn first_offer(game: Game) -> Letter { (game.offers else panic("no offers"))[0] 
 
 test "at every age, taking a birthday back leaves the charms, finds and offers as they were" {
   set_time_limit(120s)
+  is_old_save = each(false, true)
   var game = Game(u32(each(0..2)))
   for age in 0..18 {
     for i, word in game.hidden() {
@@ -84,7 +85,9 @@ test "at every age, taking a birthday back leaves the charms, finds and offers a
     }
 
     before = copy game
-    expect game.celebrate(first_offer(game), age * 7 % (age + 3)) and game.take_back()
+    expect game.celebrate(first_offer(game), age * 7 % (age + 3))
+    if is_old_save { game.first_offers = none }
+    expect game.take_back()
     expect game.bracelet == before.bracelet and game.finds == before.finds
     expect game.offers == before.offers and json.try_decode<Game>(json.encode(game)) == game
     expect game.celebrate(first_offer(game), age * 5 % (age + 3))
@@ -102,6 +105,55 @@ test "birthdays can be taken back as far as the latest find" {
   for _ in 0..3 { expect game.celebrate(first_offer(game), 0) }
   for _ in 0..3 { expect game.take_back() }
   expect not game.take_back() and game.bracelet == strung("teas") and words_of(game.finds) == "tea"
+}
+
+// Has two birthdays with the first offer in the first gap, and takes both back. Returns the
+// second's offers.
+fn go_there_and_back(edit game: Game, is_old_save: Bool) -> Offers? {
+  expect game.celebrate(first_offer(game), 0)
+  offered = copy game.offers
+  expect game.celebrate(first_offer(game), 0)
+  if is_old_save { game.first_offers = none }
+  expect game.take_back() and game.take_back()
+  game = json.decode<Game>(json.encode(game))
+  offered
+}
+
+test "a birthday keeps its offers, though the year before it gains finds or ends in another gap" {
+  set_time_limit(120s)
+  var game = Game(u32(each(2, 3, 6)))
+  offered = go_there_and_back(edit game, each(false, true))
+  gap = each(0, 1)
+  if gap == 0 {
+    for word in game.hidden() { expect game.ring(word) == :fresh }
+  }
+
+  expect game.celebrate(first_offer(game), gap) and game.offers == offered
+  expect next_offers(game.bracelet, game.finds, game.seed, none) != offered
+}
+
+test "offers are drawn afresh where one of the first would open nothing, but not forgotten" {
+  var game = Game(9)
+  offered = go_there_and_back(edit game, false)
+  expect game.celebrate(first_offer(game), 1) and game.offers != offered
+  afresh = copy game.offers
+  expect afresh == next_offers(game.bracelet, game.finds, game.seed, none)
+  expect game.celebrate(first_offer(game), 0) and game.take_back() and game.offers == afresh
+  expect game.take_back() and game.celebrate(first_offer(game), 0) and game.offers == offered
+}
+
+test "a birthday that was taken back leaves no trace in the next one, or in the finished game" {
+  set_time_limit(120s)
+  var straight = Game(5), winding = Game(5)
+  for age in 0..18 {
+    letter = first_offer(straight)
+    expect winding.celebrate(letter, 2) and winding.take_back()
+    expect winding.celebrate(letter, age % 2) and straight.celebrate(letter, age % 2)
+    expect winding.offers == straight.offers
+  }
+
+  expect finished(winding) == finished(straight)
+  expect Game.finished_from(5, straight.bracelet, []) == finished(winding)
 }
 
 test "a saved game that breaks the rules isn't read" {
