@@ -57,6 +57,12 @@ pub fn Bracelet.with_charm(self, letter: Letter, gap: Int) -> Bracelet {
 }
 
 pub fn Bracelet.newest(self) -> Charm {
+  claim @charms.has(result) and result.serial == @size() - 1
+
+  proof if @charms.all(charm => charm.serial < @size() - 1) {
+    pigeonhole_in_range(@charms, charm => charm.serial, 0, @size() - 1)
+  }
+
   @charms.max_by(charm => charm.serial) else panic("A bracelet always has charms.")
 }
 
@@ -87,6 +93,33 @@ pub proof fn a_birthday_leaves_the_past_alone(bracelet: Bracelet, letter: Letter
     every age in 0..=bracelet.age() {
       bracelet.with_charm(letter, gap).at_age(age) == bracelet.at_age(age)
     }
+  }
+}
+
+pub proof fn going_back_leaves_the_past_alone(bracelet: Bracelet, age: Int) {
+  require 0 <= age <= bracelet.age()
+  claim every earlier in 0..=age {
+    bracelet.at_age(age).at_age(earlier) == bracelet.at_age(earlier)
+  } by {
+    filtering_twice(bracelet.charms, first_charms + age, first_charms + earlier)
+  }
+}
+
+proof fn filtering_twice(charms: [Charm], more: Int, fewer: Int) {
+  require fewer <= more
+  claim charms.filter(charm => charm.serial < more).filter(charm => charm.serial < fewer)
+    == charms.filter(charm => charm.serial < fewer)
+
+  if not charms.is_empty() { filtering_twice(charms[1..], more, fewer) }
+}
+
+pub proof fn a_year_ago_lacks_only_the_newest(bracelet: Bracelet) {
+  require bracelet.age() > 0
+  claim bracelet.at_age(bracelet.age() - 1).charms
+    == bracelet.charms.filter(charm => charm != bracelet.newest())
+
+  prove every charm in bracelet.charms {
+    (charm != bracelet.newest()) == (charm.serial < bracelet.size() - 1)
   }
 }
 

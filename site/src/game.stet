@@ -1,7 +1,10 @@
 // One childhood: the bracelet, the words found on it, and what each birthday does to them.
 import json { Json }
 import random
-import ./bracelet { Bracelet, Letter, last_age }
+import ./bracelet {
+  Bracelet, Letter, a_birthday_leaves_the_past_alone, a_year_ago_lacks_only_the_newest,
+  going_back_leaves_the_past_alone, last_age,
+}
 import ./dictionary
 import ./links { Links }
 import ./offers { Offers, favor_new_words, new_words }
@@ -63,6 +66,17 @@ pub type Game {
   claim every method {
     if (old self).has_good_offers() { @has_good_offers() }
   }
+  // A birthday's first offers are never forgotten or replaced while the game is played.
+  claim every method {
+    every age: Age {
+      @is_finished
+        or (old self).first_offered(age) is none
+        or @first_offered(age) == (old self).first_offered(age)
+    }
+  }
+  claim every method {
+    if (old self).has_due_offers() { @has_due_offers() }
+  }
 
 pub Game is Json
 
@@ -72,22 +86,29 @@ pub spec fn Game.has_good_offers(self) -> Bool {
   if @offers is some(offered) { favor_new_words(offered, @bracelet, @found_words()) } else { true }
 }
 
+// The offers are those that the game would deal if it came to this year again. That's only false of
+// a save that was written by hand, or with another word list.
+pub spec fn Game.has_due_offers(self) -> Bool {
+  @offers == next_offers(@bracelet, @finds, @seed, @first_offered(@age()))
+}
+
 pub fn Game.new(seed: u32) -> Game {
   claim result.bracelet.size() == 3 and result.finds.is_empty() and result.has_good_offers()
+  claim result.has_due_offers()
 
   letters = first_letters[Int(seed) % first_letters.size]
   Game.starting_with(Bracelet(letters[0], letters[1], letters[2]), seed)
 }
 
 pub fn Game.starting_with(bracelet: Bracelet, seed: u32) -> Game {
-  claim result.has_good_offers()
+  claim result.has_good_offers() and result.has_due_offers()
 
   Game { seed, bracelet, offers: next_offers(bracelet, [], seed, none) }
 }
 
 pub fn Game.grown_again(self, regrowth: u32) -> Game {
   claim result.id() == GameId { seed: @seed, regrowth } and result.bracelet == @bracelet.at_age(0)
-  claim result.finds.is_empty() and result.has_good_offers()
+  claim result.finds.is_empty() and result.has_good_offers() and result.has_due_offers()
 
   Game { ..Game.starting_with(@bracelet.at_age(0), @seed), regrowth }
 }
@@ -123,11 +144,29 @@ pub fn Game.finished_from(seed: u32, bracelet: Bracelet, finds: [Find]) -> Game?
 fn next_offers(bracelet: Bracelet, finds: [Find], seed: u32, first: Offers?) -> Offers? {
   if bracelet.age() == last_age { return none }
 
-  found = finds.filter(find => find.age < bracelet.age()).map(find => find.word)
+  found = found_before(bracelet.age(), finds)
   if first is some(offered) and offers.are_good(offered, bracelet, found) { return offered }
 
   var rng = random.stream(seed, bracelet.age())
   offers.draw(bracelet, found, edit rng)
+}
+
+fn found_before(age: Int, finds: [Find]) -> List<Text> {
+  finds.filter(find => find.age < age).map(find => find.word)
+}
+
+proof fn this_years_finds_change_no_count(bracelet: Bracelet, finds: [Find]) {
+  require every find in finds { find.age < bracelet.age() or bracelet.can_spell(find.word) }
+  claim every letter: Letter {
+    offers.is_useful(bracelet, found_before(bracelet.age(), finds), letter)
+      == offers.is_useful(bracelet, finds.map(find => find.word), letter)
+  }
+
+  offers.finds_change_no_count(
+    bracelet,
+    found_before(bracelet.age(), finds),
+    finds.map(find => find.word),
+  )
 }
 
 fn Game.first_offered(self, age: Age) -> Offers? { (try @first_offers).get(age) }
@@ -237,7 +276,10 @@ pub fn Game.celebrate(edit self, letter: Letter, gap: Int) -> Bool {
   }
 
   claim @finds == old @finds and @is_finished == old @is_finished
-  claim if result { @has_good_offers() }
+  claim if result { @has_good_offers() and @has_due_offers() }
+  claim if result {
+    @first_offered(old @age()) == old (@first_offered(@age()) else @offers)
+  }
 
   if not @can_add(letter, gap) { return false }
   @remember_offers()
@@ -264,12 +306,56 @@ pub fn Game.can_take_back(self) -> Bool {
 
 // Returns false, and changes nothing, if the latest birthday has to stay.
 pub fn Game.take_back(edit self) -> Bool {
+  claim result
+    == old (@age() > 0 and not @is_finished and every find in @finds { find.age < @age() })
+  claim if not result { identical(self, old self) }
+  claim @finds == old @finds and @is_finished == old @is_finished
+
+  claim if result { @bracelet == (old @bracelet).at_age(old @age() - 1) }
+
+  // The newest charm comes off, and the others stay in order.
+  claim if result {
+    @bracelet.size() == old @bracelet.size() - 1
+      and @bracelet.charms
+        == (old @bracelet).charms.filter(charm => charm != (old @bracelet).newest())
+  }
+
+  claim if result {
+    @has_good_offers() and @has_due_offers() and @first_offered(@age()) is not none
+  }
+
   if not @can_take_back() { return false }
   younger = @bracelet.at_age(@age() - 1)
+  proof a_year_ago_lacks_only_the_newest(@bracelet)
+  proof going_back_leaves_the_past_alone(@bracelet, @age() - 1)
+  proof a_birthday_leaves_the_past_alone(younger, 'a', 0)
+  proof this_years_finds_change_no_count(younger, @finds)
   @offers = next_offers(younger, @finds, @seed, @first_offered(younger.age()))
   @bracelet = younger
   @remember_offers()
   true
+}
+
+// Any birthday can be taken back at once, and the year before is then just as it was. Nothing calls
+// this, which is only here for its claims.
+pub fn have_and_take_back(edit game: Game, letter: Letter, gap: Int) -> Bool {
+  claim result == old game.can_add(letter, gap)
+  claim game.bracelet == old game.bracelet and game.finds == old game.finds
+  claim if (old game).has_due_offers() { game.offers == old game.offers }
+
+  proof a_birthday_leaves_the_past_alone(game.bracelet, letter, gap)
+  game.celebrate(letter, gap) and game.take_back()
+}
+
+// However the player comes back to a birthday, it has its first offers, unless they'd break the
+// rule that offers favor new words.
+pub proof fn a_birthday_keeps_its_offers(game: Game, first: Offers) {
+  require game.has_due_offers() and game.age() < last_age
+  require game.first_offered(game.age()) == first
+  claim game.offers == first or not favor_new_words(first, game.bracelet, game.found_words())
+
+  a_birthday_leaves_the_past_alone(game.bracelet, 'a', 0)
+  this_years_finds_change_no_count(game.bracelet, game.finds)
 }
 
 pub fn Game.finish(edit self) {

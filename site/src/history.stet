@@ -1,6 +1,8 @@
 // Looks back at each year of a childhood. Nothing is saved for this, since a charm's number says
 // when it came, and a find has its age.
-import ./bracelet { Bracelet, Letter, a_birthday_leaves_the_past_alone }
+import ./bracelet {
+  Bracelet, Letter, a_birthday_leaves_the_past_alone, going_back_leaves_the_past_alone,
+}
 import ./game { Age, Find, Game }
 
 // `lost` and `regained` are the doing of the birthday that began the year.
@@ -53,7 +55,7 @@ pub proof fn a_birthday_matches_its_warning(before: Game, after: Game, letter: L
   prove after.finds.filter(find => find.age < after.age()) == before.finds
 }
 
-// It stays that way through the only two moves that change the charms or the finds.
+// It stays that way through the only three moves that change the charms or the finds.
 pub proof fn a_birthday_changes_no_memory(
   before: Game,
   after: Game,
@@ -74,4 +76,12 @@ pub proof fn a_find_changes_no_memory(before: Game, after: Game, find: Find, age
   claim look_back(after, age).lost == look_back(before, age).lost
   claim look_back(after, age).regained == look_back(before, age).regained
   claim if age < find.age { look_back(after, age) == look_back(before, age) }
+}
+
+pub proof fn taking_back_changes_no_earlier_memory(before: Game, after: Game, age: Age) {
+  require before.age() > 0 and age < before.age()
+  require after.bracelet == before.bracelet.at_age(before.age() - 1) and after.finds == before.finds
+  claim look_back(after, age) == look_back(before, age)
+
+  going_back_leaves_the_past_alone(before.bracelet, before.age() - 1)
 }

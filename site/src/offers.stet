@@ -44,6 +44,11 @@ pub fn are_good(offered: [Letter], bracelet: Bracelet, found: [Text]) -> Bool {
 
   var rng = random.new(0)  // Luck plays no part here.
   prospects = score_letters(bracelet, found, edit rng)
+  prove every letter: Letter {
+    prospects[letter - 'a'].letter == letter
+      and (prospects[letter - 'a'].opens > 0) == is_useful(bracelet, found, letter)
+  }
+
   offered.all(letter => prospects[letter - 'a'].opens > 0)
     or prospects.all(prospect => prospect.opens == 0 or offered.has(prospect.letter))
 }
