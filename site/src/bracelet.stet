@@ -117,10 +117,6 @@ pub proof fn a_year_ago_lacks_only_the_newest(bracelet: Bracelet) {
   require bracelet.age() > 0
   claim bracelet.at_age(bracelet.age() - 1).charms
     == bracelet.charms.filter(charm => charm != bracelet.newest())
-
-  prove every charm in bracelet.charms {
-    (charm != bracelet.newest()) == (charm.serial < bracelet.size() - 1)
-  }
 }
 
 pub fn Bracelet.place_after(self, place: Int) -> Int {

@@ -328,7 +328,6 @@ pub fn Game.take_back(edit self) -> Bool {
   younger = @bracelet.at_age(@age() - 1)
   proof a_year_ago_lacks_only_the_newest(@bracelet)
   proof going_back_leaves_the_past_alone(@bracelet, @age() - 1)
-  proof a_birthday_leaves_the_past_alone(younger, 'a', 0)
   proof this_years_finds_change_no_count(younger, @finds)
   @offers = next_offers(younger, @finds, @seed, @first_offered(younger.age()))
   @bracelet = younger
@@ -354,7 +353,6 @@ pub proof fn a_birthday_keeps_its_offers(game: Game, first: Offers) {
   require game.first_offered(game.age()) == first
   claim game.offers == first or not favor_new_words(first, game.bracelet, game.found_words())
 
-  a_birthday_leaves_the_past_alone(game.bracelet, 'a', 0)
   this_years_finds_change_no_count(game.bracelet, game.finds)
 }
 

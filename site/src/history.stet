@@ -50,7 +50,6 @@ pub proof fn a_birthday_matches_its_warning(before: Game, after: Game, letter: L
   claim look_back(after, after.age()).lost == before.forecast(letter, gap).lost
   claim look_back(after, after.age()).regained == before.forecast(letter, gap).regained
 
-  prove after.bracelet.at_age(after.age()) == after.bracelet
   prove after.bracelet.at_age(after.age() - 1) == before.bracelet
   prove after.finds.filter(find => find.age < after.age()) == before.finds
 }
