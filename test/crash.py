@@ -48,6 +48,10 @@ def have_a_birthday(tab):
     tab.click("Add the charm")
 
 
+def take_it_back(tab):
+    tab.click("Take back this birthday")
+
+
 def close_the_clasp(tab):
     tab.click("Close the clasp and listen", "Close it")
 
@@ -62,7 +66,8 @@ def test_every_move_outlasts_a_crash(address, disk):
     game = json.dumps({"seed": 1, "bracelet": {"charms": charms}, "offers": list(b"qxz")})
     prelude = f"localStorage.game ??= {json.dumps(game)};"
     shown = ""
-    for move in (find_a_word, have_a_birthday, close_the_clasp, start_over):
+    moves = (find_a_word, have_a_birthday, take_it_back, have_a_birthday, close_the_clasp, start_over)
+    for move in moves:
         with chromium.launch(address, disk) as browser:
             tab = chromium.Tab(browser, None, prelude)
             expect_shown(tab, shown)
