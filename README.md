@@ -18,9 +18,10 @@ It's written in Stet, whose pages are experimental. It has only been tried in Ch
   page says why. A game never forgets a find, and no find can be from a later age than the child's, so
   one of those rules would have to go. If it's the first, should the word be dropped without a question?
 - **Should a birthday keep its offers when the one before it is played differently?** Today it does,
-  since taking back must never get different ones, though they were drawn for another bracelet. The one
-  exception keeps an older rule: if one of them would now open nothing, while a letter that isn't
-  offered would open a word, three are drawn afresh.
+  since taking back must never get different ones, though they were drawn for another bracelet, and
+  *Grow it again* may not deal them on the same path. The one exception keeps an older rule: if one of
+  them would now open nothing, while a letter that isn't offered would open a word, three are drawn
+  afresh.
 
 ## How to play
 
@@ -71,7 +72,8 @@ values to these rules.
 | Keys | A typed letter is added exactly when the longer word can be spelled, up to nine letters. Otherwise nothing changes, and the right reason is returned. The earlier letters stay on their charms whenever a matching charm is in reach. | Beyond that, which of two matching charms it picks is only tested. |
 | Finds | A word is added exactly when it's listed, spellable, new and at least three letters, and the game isn't finished. A game never forgets or reorders a find. A find is kept if it can be spelled now, and otherwise lost. The hidden words are exactly the listed, spellable ones that haven't been found. | The reason given for refusing a word is only tested. Nothing checks that the list is good English. |
 | Birthdays | A birthday adds one offered charm in the chosen gap, and old charms never change order. The forecast has exactly the found words that would be lost and that would come back, and counts exactly the new ones. The shortcut that it uses never rules out a word that a charm would open. | That the page lists those words before you decide is only tested. |
-| Offers | A letter's score is how many new words it opens in its best gap. The three letters drawn differ, and have the highest score times luck. On every birthday of a game, one that opens nothing is offered only if all that open something are too. | That luck varies the offers is only tested. A save's offers are trusted, if they're three different letters. |
+| Offers | A letter's score is how many new words it opens in its best gap. The three letters drawn differ, and have the highest score times luck when they're drawn. On every birthday of a game, one that opens nothing is offered only if all that open something are too. | That luck varies the offers is only tested. A save's offers are trusted, if they're three different letters. |
+| Taking back | It's allowed exactly when the child is at least one, the game isn't finished and no word has been found at this age. It takes off the newest charm and no other, and changes no find and no earlier year. Straight after a birthday, it restores the charms and the offers. Until the clasp closes, a birthday has its first offers however you come back to it, unless they'd break the last rule under Offers. A finished game keeps none of them. | The claims on offers leave out a year whose offers were written by hand or drawn from another word list. That a save from before this feature gets its old offers is only tested, and so are the message and the reason for a refusal. |
 | The end | A game can be finished at eighteen and no sooner, and no word or birthday changes it after that. | That it's the game you were asked about is only tested. |
 | Tunes | No two charms have the same pitch and voice. A spellable word's tune is the chimes of charms that spell it, one for each letter, in order. | That a word rings on the charms that you just tapped is only tested, and so is the rhythm. |
 | The medley | Apart from the harp, it's exactly the tunes of the found words that can still be spelled, each once, in the order that they were found. No two letters start together. | The harp's notes, and that each word starts a bar, are only tested. |
@@ -97,6 +99,10 @@ Moves and the record are saved in the storage area `:unsent`, which outlasts a c
 comes from `:local`, which has the first bracelet that this browser was dealt, or the game that a
 release without `:unsent` saved. Rolling back to such a release shows that game, and moves that are
 made there are ignored once `:unsent` has one. If neither can be read, each reload deals new charms.
+
+A save holds the first offers of each birthday that's been had. An older save lacks them, and a rollback
+drops them, so those are drawn again from the seed. In an older save they come out the same, so long
+as the word list hasn't changed.
 
 The box has a record for each bracelet, under a fingerprint of its game. Removing one leaves a small
 mark there, so on a device that's quite full even that can't be saved, and the page says so. Saved
@@ -124,7 +130,7 @@ It's all in site/src, apart from the scripts in test/.
 | Rules | bracelet, trail, game, offers, links, dictionary and words.txt |
 | The box's rules | heirlooms, names and history, and gift and find_code for a link |
 | Sound | music composes, synth makes the samples, and speaker plays them |
-| State | play has the game, party has a birthday's choice, box has the kept bracelets, screen has what's showing, and chimes has what's ringing |
+| State | play has the game, party has a birthday's choice and takes one back, box has the kept bracelets, screen has what's showing, and chimes has what's ringing |
 | Views | app, then spelling and diary, birthday and birthday_card, and finale, each on stage |
 | The box's views | box_list, then opened, with its album, rename and give |
 

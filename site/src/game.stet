@@ -74,6 +74,7 @@ pub type Game {
         or @first_offered(age) == (old self).first_offered(age)
     }
   }
+  // Nothing that's done during a year changes the offers that it would have on coming back to it.
   claim every method {
     if (old self).has_due_offers() { @has_due_offers() }
   }
@@ -320,8 +321,9 @@ pub fn Game.take_back(edit self) -> Bool {
         == (old @bracelet).charms.filter(charm => charm != (old @bracelet).newest())
   }
 
+  claim if result { @has_good_offers() and @has_due_offers() }
   claim if result {
-    @has_good_offers() and @has_due_offers() and @first_offered(@age()) is not none
+    @first_offered(@age()) == ((old self).first_offered(@age()) else @offers)
   }
 
   if not @can_take_back() { return false }
