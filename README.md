@@ -32,7 +32,8 @@ It's written in Stet, whose pages are experimental. It has only been tried in Ch
 - **Take back.** From one to eighteen, *Take back this birthday* takes off the newest charm, with no
   question, unless a word has been found since it came or the clasp is closed. The year before is as you
   left it, apart from any letters that were waiting, and its birthday can be taken back in turn. A
-  birthday that's had again has the same offers, and a kept bracelet and its link show no sign of it.
+  birthday that's had again has the same offers, with the exception in the second question above. A kept
+  bracelet's years and its link show no sign of it.
 - **Listen.** At eighteen, find your last words and close the clasp. The medley plays them in the
   order that you found them, and you can tap the charms to join in.
 
@@ -63,25 +64,26 @@ Nothing else that's done in the box changes the game in progress.
 
 ## The rules, and how they're checked
 
-The proofs are about calls that return. No claim says what the page draws, or that it hands the right
-values to these rules.
+The proofs cover the game's rules. What the page draws, that it hands those rules the right values, and
+the reason that it gives for refusing a tap, a word or a take-back are only tested. No proof rules out
+a move that stops with an error.
 
 | | Proved | Where the proof stops |
 |-|-|-|
-| Taps | Consecutive letters come from neighboring charms, or from a repeated tap on one. Every such tap is accepted, up to nine letters. The word is the tapped charms' letters, in order, and a word counts as spellable exactly when it can be tapped out. | The reason given for refusing a tap is only tested. |
-| Keys | A typed letter is added exactly when the longer word can be spelled, up to nine letters. Otherwise nothing changes, and the right reason is returned. The earlier letters stay on their charms whenever a matching charm is in reach. | Beyond that, which of two matching charms it picks is only tested. |
-| Finds | A word is added exactly when it's listed, spellable, new and at least three letters, and the game isn't finished. A game never forgets or reorders a find. A find is kept if it can be spelled now, and otherwise lost. The hidden words are exactly the listed, spellable ones that haven't been found. | The reason given for refusing a word is only tested. Nothing checks that the list is good English. |
-| Birthdays | A birthday adds one offered charm in the chosen gap, and old charms never change order. The forecast has exactly the found words that would be lost and that would come back, and counts exactly the new ones. The shortcut that it uses never rules out a word that a charm would open. | That the page lists those words before you decide is only tested. |
-| Offers | A letter's score is how many new words it opens in its best gap. The three letters drawn differ, and have the highest score times luck when they're drawn. On every birthday of a game, one that opens nothing is offered only if all that open something are too. | That luck varies the offers is only tested. A save's offers are trusted, if they're three different letters. |
-| Taking back | It's allowed exactly when the child is at least one, the game isn't finished and no word has been found at this age. It takes off the newest charm and no other, and changes no find and no earlier year. Straight after a birthday, it restores the charms and the offers. Until the clasp closes, a birthday has its first offers however you come back to it, unless they'd break the last rule under Offers. A finished game keeps none of them. | The claims on offers leave out a year whose offers were written by hand or drawn from another word list. That a save from before this feature gets its old offers is only tested, and so are the message and the reason for a refusal. |
-| The end | A game can be finished at eighteen and no sooner, and no word or birthday changes it after that. | That it's the game you were asked about is only tested. |
-| Tunes | No two charms have the same pitch and voice. A spellable word's tune is the chimes of charms that spell it, one for each letter, in order. | That a word rings on the charms that you just tapped is only tested, and so is the rhythm. |
+| Taps | A tap is accepted exactly when it's the first, or is on the last charm or its neighbor, up to nine letters. The word is the tapped charms' letters, in order. A word counts as spellable exactly when it can be tapped out. | |
+| Keys | A typed letter is added exactly when the longer word can be spelled, up to nine letters. Otherwise nothing changes, and the right reason is given. The earlier letters stay on their charms whenever a matching charm is in reach. | Which of two matching charms it picks is only tested. |
+| Finds | A word is added exactly when it's listed, spellable, new and at least three letters, and the game isn't finished. A game never forgets or reorders a find. A find is kept if it can be spelled now, and otherwise lost. The hiding words are exactly the listed, spellable ones that haven't been found. | Nothing checks that the list is good English. |
+| Birthdays | A birthday adds one offered charm in the chosen gap, and old charms never change order. Its warning has exactly the found words that would be lost and that would come back, and the exact number of new ones. | |
+| Offers | A birthday offers three different letters, and offers one that opens no new word only if every letter that opens one is offered too. A fresh draw takes the three best, by the new words that each opens in its best gap, times a random number. | That a new birthday is dealt that draw, and that draws vary, are only tested. The offers in a save are trusted, if they're three different letters. |
+| Taking back | It's allowed exactly when the child is at least one, the game isn't finished and no word has been found at this age. It takes off the newest charm and no other, and changes no find and no earlier year. Straight after a birthday, it restores the charms and the offers. Going back further, a birthday keeps its first offers, unless one of them would now open nothing while a letter that isn't offered would open a word. | In that case the offers change, though they're meant not to (bug 1 in REVIEWS.md). The proofs about offers leave out any that were edited by hand or drawn from another word list. That a save from before taking back gets its old offers is only tested. |
+| The end | A game can be finished at eighteen and no sooner, and no word, birthday or take-back changes it after that. | |
+| Tunes | No two charms have the same chime. A spellable word's tune is the chimes of charms that spell it, one for each letter, in order. | That a word rings on the charms that you just tapped is only tested, and so is the rhythm. |
 | The medley | Apart from the harp, it's exactly the tunes of the found words that can still be spelled, each once, in the order that they were found. No two letters start together. | The harp's notes, and that each word starts a bar, are only tested. |
-| Starting over | The page only calls `start_over` after a yes in a dialog, and `grow_again` after a yes or on a finished game. | It relies on Stet's experimental model of a page, accepts a yes to any question, and doesn't rule out other code that replaces the save. That it only erases the game you were asked about is tested. |
-| Growing again | The new game has the same first charms and seed, and no finds. | That it deals the same offers, and has no hints, is only tested. |
-| Looking back | A birthday's lost and returning words are exactly its forecast's, and no later find or birthday changes them. A year has exactly the finds of that age, and its medley has those so far that it could spell, in order. The last year's charms and medley are the game's own. | That a year marks the right charm is only tested. |
-| The box | It lists exactly the readable bracelets that match their fingerprints, latest first. A game is admitted exactly when no listed one equals it. It goes in unchanged, as the latest, and never in the place of another, even a damaged one. Renaming changes only the name. The page only calls `box.remove` after a yes in a dialog. | That a fingerprint shows damage is only tested. The claim on removing has the same limits as the one on starting over. |
-| Links | A link reads back as exactly the game and the name that it was made from. Any that's accepted holds a finished game that keeps to a save's rules. | Its length, and that one that's cut or altered is refused, are only tested. |
+| Asking first | Starting over and removing a bracelet each need a yes. So does *Grow it again*, unless the game that it replaces is finished. | A yes to any question would satisfy the proof, which doesn't rule out erasing by some other way, and relies on Stet's experimental model of a page. That starting over, growing again and closing the clasp only touch the game that you saw is only tested. No proof or test checks that *Grow it again* asks about a finished game that isn't safe in the box. |
+| Growing again | The new game has the same first charms and luck, and no finds. | That it has no hints, and deals the same offers for the same finds and choices, is only tested. It often deals others if the first game went back more than one birthday (bug 2 in REVIEWS.md). |
+| Looking back | A birthday's lost and returning words are exactly those in its warning, whatever is found or added later. A year has exactly the finds of that age, and its medley has the finds so far that it could spell, in order. The last year's charms and medley are the game's own. | That a year marks the right charm is only tested. |
+| The box | It lists exactly the bracelets that can be read and pass a check for damage, latest first. A game goes in exactly when the box doesn't list it already. It goes in unchanged, as the latest, and never in the place of another, even a damaged one. Renaming changes only the name. | That the check notices damage is only tested. It covers the game, and not its name or its mark as a gift. |
+| Links | A link reads back as exactly the game and the name that it was made from. Any link that's accepted holds a finished game that keeps to a save's rules, which are below. | A link's length, and that one that's been cut or mistyped is refused, are only tested. A link can be made by hand, so it doesn't show that its game was played. |
 
 These are checked each time that a save is read, and it's proved that play never breaks them:
 
