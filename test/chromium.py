@@ -49,6 +49,8 @@ def new_disk():
 def launch(address, disk):
     """At the end of the block, Chromium is killed with no chance to save anything."""
     flags = ["--headless", "--remote-debugging-pipe", "--disable-background-networking"]
+    # Chromium drops a page's navigations after 200 in ten seconds, and a script can be that quick.
+    flags.append("--disable-ipc-flooding-protection")
     if os.geteuid() == 0:
         flags.append("--no-sandbox")  # Chromium has none for root.
 
