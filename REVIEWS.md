@@ -66,3 +66,62 @@ All of this was on the built page, in Chromium. I didn't listen to it, or crash 
   through a reload and a link. Links that were empty, badly escaped or a megabyte long.
 - Keys under a dialog, Back under a dialog, and a browser that refuses storage.
 - That charms, gaps and buttons can be reached at ten screen sizes, from 320×568 to 1920×1080.
+
+## 2027-01-08, a second review, at 1f46566
+
+This looked where the first didn't: real-time sound, leaving the page, crashes, touch and the box on a
+phone. It found two small bugs, and no lost data. The page hasn't changed, so bugs 1 and 2 still stand.
+
+### Bug 3. After leaving the page and coming back, the medley shows the wrong words, and may have no *Stop*
+
+- **Input.** Finish a game, and press *Play the medley*. A few seconds in, go to another page in the same
+  tab. Wait 20 seconds or more, and press the browser's Back.
+- **Right answer.** Either the medley has stopped, or it goes on with the word that's sounding shown and
+  its charms lit, and with *Stop* on offer. The page shows each word as it's played at any other time.
+- **What it did.** The sound went on from where it was left, but the words and lights had jumped ahead by
+  the time away. With 86 words and 20 seconds away, they stayed 21 seconds ahead of the sound. With
+  20 words and 30 seconds away, the page showed "20 words" and *Play the medley*, as if it were silent,
+  while the rest of the medley played at full volume. There was no *Stop*.
+
+### Bug 4. On a small phone on its side, a kept bracelet's words can't be read
+
+- **Input.** Open a bracelet in the box, on a touch screen whose page is 667×331, 640×304 or 740×304.
+  Those are common phones on their sides, less a browser's bar.
+- **Right answer.** The jewelry box's ticket (0d64e19) says that each age shows "the words that this
+  birthday lost and brought back, and the words found that year". They should be readable, if only by
+  scrolling the page.
+- **What it did.** All of those lists were in a slit 13 pixels high, between the age slider and *Grow it
+  again*. It looks empty, and a word is 30 pixels high, so scrolling never shows a whole one. With no bar,
+  the slit is 24 pixels at 640×360, and 39 at 667×375. It's fine at 844×390, and upright.
+
+### For the owner to decide
+
+I tried each of these. README.md names the first three.
+
+- **Damage to a kept bracelet's name or gift mark isn't noticed.** With the record edited, "Gran" became
+  "Grbn" and the player's own bracelet became "A gift", with no message. No control takes that mark off.
+- **A full device can't remove a bracelet.** The page says that the change wasn't saved, and *Try again*
+  works once there's room. But the box can't be used to make that room.
+- **The list lacks some short, everyday words too,** such as SENSOR, INNATE, NEATEN and ADO. I checked
+  those against words.txt.
+- **Enter can take back a letter.** Click the charms for TATT, click *Take back a letter*, and press Enter
+  to ring TAT. That presses the button again, and leaves TA. The help says that Enter rings the word.
+- **The paper's main button is hard to read under the pointer.** *Turn one* and *Keep it* turn from cream
+  on purple to cream on gold, which is a contrast of 1.8 to 1.
+
+### Tried, and found nothing
+
+All of this was on the built page, in headless Chromium. I measured the sound, and didn't hear it. Phones
+were emulated.
+
+- Killing the browser 0 to 0.3 seconds after closing the clasp. The game, the box and the record always
+  agreed, and all three were saved from 0.05 seconds on. Finds outlasted kills with the clock set back.
+- A tab that was frozen, or left and returned to by Back, while another found words and renamed or removed
+  a bracelet. It caught up, and overwrote nothing.
+- Closing the clasp on a full device, and *Try again*. Bringing a damaged bracelet back by its link, then
+  opening, reloading and removing the good copy. A link with a tracking query, or with its `=` escaped.
+- Quick touches on the same and neighboring charms of 20, at three phone sizes. None was dropped.
+- Holding Enter on *Start over*, *Close the clasp and listen* and *Take back this birthday*.
+- 2,800 random clicks, keys, words, reloads and gift links, in two tabs. There was no error, and both tabs
+  ended with the same game and box as a new one.
+- The last birthday with the processor slowed six times. No step took much over a second.
