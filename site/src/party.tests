@@ -92,6 +92,45 @@ test "three birthdays can be taken back in turn, and had again" {
   expect List.filled_by(3, age => have_birthday(tab, age, 2 - age)) == offered
 }
 
+// Returns the three charms that the next birthday offers, and puts it off.
+fn peek(tab: BrowserTab) -> Text {
+  tab.click(css("footer .primary"))
+  offered = shown(tab, ".offer text")
+  tab.click("Not yet")
+  offered
+}
+
+// This seed's first birthday offers S, A and I.
+fn open_lot() -> BrowserTab { open_game(Game.starting_with(strung("lot"), 3)) }
+
+test "a birthday's offers follow the gap that was chosen, and not one that was taken back" {
+  set_time_limit(120s)
+  tab = open_lot()
+  _ = have_birthday(tab, 0, 2)
+  expect shown(tab, ".charm") == "L O T S" and have_birthday(tab, 1, 0) == "P R E"
+  for _ in 0..2 { tab.click(undo) }
+  _ = have_birthday(tab, 0, 0)
+  expect shown(tab, ".charm") == "L S O T" and peek(tab) == "L A P"
+  tab.reload()
+  expect peek(tab) == "L A P"
+  tab.click(undo)
+  _ = have_birthday(tab, 0, 2)
+  expect peek(tab) == "P R E"
+}
+
+test "a birthday keeps its offers until a word is found in an earlier year" {
+  set_time_limit(120s)
+  tab = open_lot()
+  _ = have_birthday(tab, 2, 0)
+  expect shown(tab, ".charm") == "L I O T" and have_birthday(tab, 0, 0) == "L N P"
+  for _ in 0..2 { tab.click(undo) }
+  _ = have_birthday(tab, 2, 0)
+  expect peek(tab) == "L N P"
+  tab.click(undo)
+  for word in "loll loot lot lotto toll too tool toot tot".words() { spell(tab, word) }
+  expect have_birthday(tab, 2, 0) == "S A I" and peek(tab) == "N P A"
+}
+
 test "taking back the last birthday is saved, and shows in another tab" {
   set_time_limit(120s)
   tab = open_game(game_with("starestqqqqqqqqqqere", "star"))
