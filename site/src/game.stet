@@ -358,6 +358,16 @@ pub proof fn a_birthday_keeps_its_offers(game: Game, first: Offers) {
   this_years_finds_change_no_count(game.bracelet, game.finds)
 }
 
+// Every game begins with its due offers, and every move keeps them. So a game that took birthdays
+// back has the same offers as one that came straight to the same charms and earlier finds.
+pub proof fn the_same_path_has_the_same_offers(one: Game, other: Game) {
+  require one.has_due_offers() and other.has_due_offers()
+  require one.seed == other.seed and one.bracelet == other.bracelet
+  require one.finds.filter(find => find.age < one.age())
+    == other.finds.filter(find => find.age < other.age())
+  claim one.offers == other.offers
+}
+
 pub fn Game.finish(edit self) {
   claim identical(self, Game {
     ..old self,

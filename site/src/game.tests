@@ -156,6 +156,50 @@ test "a birthday that was taken back leaves no trace in the next one, or in the 
   expect Game.finished_from(5, straight.bracelet, []) == finished(winding)
 }
 
+// What a birthday offered, and what was chosen.
+data Birthday { offered: Offers?, letter: Letter, gap: Int }
+
+fn have_any_birthday(edit game: Game, edit rng: random.Rng) -> Birthday {
+  offered = copy game.offers else panic("no offers")
+  (letter, gap) = (offered[rng.below(3)], rng.below(game.bracelet.size()))
+  expect game.celebrate(letter, gap)
+  Birthday { offered, letter, gap }
+}
+
+test "whatever was taken back, a game that's grown again along its years has the same offers" {
+  set_time_limit(240s)
+  var rng = random.new(each(0..4))
+  var winding = Game(u32(rng.below(1000))), kept = List<Birthday>()
+  while winding.age() < 18 {
+    for _ in 0..min(rng.below(4), 18 - winding.age()) {
+      kept.push(have_any_birthday(edit winding, edit rng))
+    }
+
+    for _ in 0..rng.below(4) {
+      if winding.take_back() { _ = kept.pop() }
+    }
+
+    winding = json.decode<Game>(json.encode(winding))
+    if rng.below(2) == 0 {
+      for word in winding.hidden() {
+        if rng.below(3) > 0 { expect winding.ring(word) == :fresh }
+      }
+    }
+  }
+
+  var straight = winding.grown_again(1)
+  for age in 0..=18 {
+    for find in winding.finds.filter(find => find.age == age) {
+      expect straight.ring(find.word) == :fresh
+    }
+
+    birthday = kept.get(age) else break
+    expect straight.offers == birthday.offered and straight.celebrate(birthday.letter, birthday.gap)
+  }
+
+  expect finished(straight) == finished(winding)
+}
+
 test "a saved game that breaks the rules isn't read" {
   saved = json.encode(game_with("tea", "tea eat"))
   damaged = each(

@@ -11,6 +11,10 @@ pub fn open_game(saved: Game, browser: Str = "tab") -> BrowserTab {
   tab
 }
 
+pub fn saved_game(tab: BrowserTab) -> Game {
+  json.decode<Game>(tab.stored(:unsent, "game") else panic("Nothing was saved."))
+}
+
 pub fn type_letters(tab: BrowserTab, letters: Str) {
   for letter in letters.chars { tab.press("{letter}") }
 }
@@ -23,6 +27,15 @@ pub fn spell(tab: BrowserTab, word: Str) {
 pub fn try_charm(tab: BrowserTab, offer: Int, gap: Int) {
   tab.click(css(".offer:nth-child({offer + 1})"))
   tab.click(css("[data-gap='{gap}']"))
+}
+
+// Returns the three charms that were offered.
+pub fn have_birthday(tab: BrowserTab, offer: Int, gap: Int) -> Text {
+  tab.click(css("footer .primary"))
+  offered = shown(tab, ".offer text")
+  try_charm(tab, offer, gap)
+  tab.click("Add the charm")
+  offered
 }
 
 // Returns the text of everything that matches, with spaces between.

@@ -3,7 +3,7 @@ import test_tabs { BrowserTab, css, open_tab }
 import ./game { Game }
 import ./helpers { game_with, offering, strung }
 import ./page_helpers {
-  SilentSpeaker, are_all_inside, give_it, open_game, open_latest, screen_of, shown, spell,
+  SilentSpeaker, are_all_inside, give_it, have_birthday, open_game, open_latest, saved_game, screen_of, shown, spell,
   try_charm, type_letters,
 }
 import ./speaker { Speaker }
@@ -11,15 +11,6 @@ import ./speaker { Speaker }
 with test_tabs, Speaker = SilentSpeaker {}
 
 const undo = "Take back this birthday"
-
-// Returns the three charms that were offered.
-fn have_birthday(tab: BrowserTab, offer: Int, gap: Int) -> Text {
-  tab.click(css("footer .primary"))
-  offered = shown(tab, ".offer text")
-  try_charm(tab, offer, gap)
-  tab.click("Add the charm")
-  offered
-}
 
 // This seed's first birthday offers S, L and M.
 fn open_tea() -> BrowserTab {
@@ -69,8 +60,7 @@ test "taking back clears the letters, and loses again what the birthday brought 
   tab = open_tea()
   _ = have_birthday(tab, 0, 2)
   spell(tab, "east")
-  at_one = json.decode<Game>(tab.stored(:unsent, "game") else panic("Nothing was saved."))
-  tab.store(:unsent, "game", json.encode(offering("tlr", at_one)))
+  tab.store(:unsent, "game", json.encode(offering("tlr", saved_game(tab))))
   _ = have_birthday(tab, 0, 2)
   expect shown(tab, ".charm") == "T E A T S" and shown(tab, ".lost li") == "ATE EAST"
   for charm in ["E heart", "A star"] { tab.click(charm) }

@@ -3,7 +3,9 @@ import test_tabs { BrowserTab, css, open_tab }
 import ./game { Game }
 import ./gift { Gift }
 import ./helpers { finished, game_with, tea_childhood }
-import ./page_helpers { SilentSpeaker, boxed, open_game, open_latest, shown, spell }
+import ./page_helpers {
+  SilentSpeaker, boxed, have_birthday, open_game, open_latest, saved_game, shown, spell,
+}
 import ./speaker { Speaker }
 
 with test_tabs, Speaker = SilentSpeaker {}
@@ -114,4 +116,35 @@ test "a bracelet that's grown again has the same offers, and is only kept too if
     tab.click("Grow it again")
     expect grow_up(tab, last_word) == offered and boxed(tab).size == bracelets
   }
+}
+
+// Before every third birthday, this has two or three others and takes them back, if it `wanders`.
+// Then it finds some words. It returns the offers of the birthdays that stayed.
+fn grow_up_finding(tab: BrowserTab, wanders: Bool) -> List<Text> {
+  var offered = List<Text>()
+  for age in 0..18 {
+    if age % 3 == 0 {
+      detour = if wanders { 2 + age % 2 } else { 0 }
+      for _ in 0..detour { _ = have_birthday(tab, 2, 0) }
+      for _ in 0..detour { tab.click("Take back this birthday") }
+      for i, word in saved_game(tab).hidden() {
+        if i < 2 { spell(tab, word) }
+      }
+    }
+
+    offered.push(have_birthday(tab, age % 2, 1 + age * 7 % (age + 2)))
+  }
+
+  tab.click("Close the clasp and listen")
+  tab.click("Close it")
+  offered
+}
+
+test "a bracelet whose birthdays were often taken back can be grown again, and is kept once" {
+  set_time_limit(240s)
+  tab = open_game(game_with("lot"))
+  offered = grow_up_finding(tab, true)
+  open_latest(tab)
+  tab.click("Grow it again")
+  expect grow_up_finding(tab, false) == offered and boxed(tab).size == 1
 }
