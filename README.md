@@ -12,17 +12,6 @@ It's written in Stet, whose pages are experimental. It has only been tried in Ch
     stet prove           # proves the claims
     stet release         # writes the site to site/dist
 
-## Questions for the owner
-
-- **Should a birthday be taken back once a word has been found since?** Today it's refused, and the
-  page says why. A game never forgets a find, and no find can be from a later age than the child's, so
-  one of those rules would have to go. If it's the first, should the word be dropped without a question?
-- **Should a birthday keep its offers when the one before it is played differently?** Today it does,
-  since taking back must never get different ones, though they were drawn for another bracelet, and
-  *Grow it again* may not deal them on the same path. The one exception keeps an older rule: if one of
-  them would now open nothing, while a letter that isn't offered would open a word, three are drawn
-  afresh.
-
 ## How to play
 
 - **Spell.** Tap charms or type, then press *Ring it* or Enter. Backspace takes back a letter, and
@@ -32,8 +21,10 @@ It's written in Stet, whose pages are experimental. It has only been tried in Ch
 - **Take back.** From one to eighteen, *Take back this birthday* takes off the newest charm, with no
   question, unless a word has been found since it came or the clasp is closed. The year before is as you
   left it, apart from any letters that were waiting, and its birthday can be taken back in turn. A
-  birthday that's had again has the same offers, with the exception in the second question above. A kept
-  bracelet's years and its link show no sign of it.
+  kept bracelet's years and its link show no sign of it.
+- **Offers** depend only on the game's luck, its charms and the words found in earlier years. So a
+  birthday that's had again has the same offers if the finds and choices before it are the same, and
+  otherwise has those of a game that took the new path from the start.
 - **Listen.** At eighteen, find your last words and close the clasp. The medley plays them in the
   order that you found them, and you can tap the charms to join in.
 
@@ -75,12 +66,12 @@ a move that stops with an error.
 | Finds | A word is added exactly when it's listed, spellable, new and at least three letters, and the game isn't finished. A game never forgets or reorders a find. A find is kept if it can be spelled now, and otherwise lost. The hiding words are exactly the listed, spellable ones that haven't been found. | Nothing checks that the list is good English. |
 | Birthdays | A birthday adds one offered charm in the chosen gap, and old charms never change order. Its warning has exactly the found words that would be lost and that would come back, and the exact number of new ones. | |
 | Offers | A birthday offers three different letters, and offers one that opens no new word only if every letter that opens one is offered too. A fresh draw takes the three best, by the new words that each opens in its best gap, times a random number. | That a new birthday is dealt that draw, and that draws vary, are only tested. The offers in a save are trusted, if they're three different letters. |
-| Taking back | It's allowed exactly when the child is at least one, the game isn't finished and no word has been found at this age. It takes off the newest charm and no other, and changes no find and no earlier year. Straight after a birthday, it restores the charms and the offers. Going back further, a birthday keeps its first offers, unless one of them would now open nothing while a letter that isn't offered would open a word. | In that case the offers change, though they're meant not to (bug 1 in REVIEWS.md). The proofs about offers leave out any that were edited by hand or drawn from another word list. That a save from before taking back gets its old offers is only tested. |
+| Taking back | It's allowed exactly when the child is at least one, the game isn't finished and no word has been found at this age. It takes off the newest charm and no other, and changes no find and no earlier year. Straight after a birthday, it restores the charms and the offers. Two games with the same luck, charms and earlier years' finds have the same offers, whatever either took back. | The proofs that offers are the same leave out any in a save that were edited by hand, drawn from another word list, or had strayed (below). |
 | The end | A game can be finished at eighteen and no sooner, and no word, birthday or take-back changes it after that. | |
 | Tunes | No two charms have the same chime. A spellable word's tune is the chimes of charms that spell it, one for each letter, in order. | That a word rings on the charms that you just tapped is only tested, and so is the rhythm. |
 | The medley | Apart from the harp, it's exactly the tunes of the found words that can still be spelled, each once, in the order that they were found. No two letters start together. | The harp's notes, and that each word starts a bar, are only tested. |
 | Asking first | Starting over and removing a bracelet each need a yes. So does *Grow it again*, unless the game that it replaces is finished. | A yes to any question would satisfy the proof, which doesn't rule out erasing by some other way, and relies on Stet's experimental model of a page. That starting over, growing again and closing the clasp only touch the game that you saw is only tested. No proof or test checks that *Grow it again* asks about a finished game that isn't safe in the box. |
-| Growing again | The new game has the same first charms and luck, and no finds. | That it has no hints, and deals the same offers for the same finds and choices, is only tested. It often deals others if the first game went back more than one birthday (bug 2 in REVIEWS.md). |
+| Growing again | The new game has the same first charms and luck, and no finds. So the same finds and choices get the same offers, as above. | That it has no hints is only tested. |
 | Looking back | A birthday's lost and returning words are exactly those in its warning, whatever is found or added later. A year has exactly the finds of that age, and its medley has the finds so far that it could spell, in order. The last year's charms and medley are the game's own. | That a year marks the right charm is only tested. |
 | The box | It lists exactly the bracelets that can be read and pass a check for damage, latest first. A game goes in exactly when the box doesn't list it already. It goes in unchanged, as the latest, and never in the place of another, even a damaged one. Renaming changes only the name. | That the check notices damage is only tested. It covers the game, and not its name or its mark as a gift. |
 | Links | A link reads back as exactly the game and the name that it was made from. Any link that's accepted holds a finished game that keeps to a save's rules, which are below. | A link's length, and that one that's been cut or mistyped is refused, are only tested. A link can be made by hand, so it doesn't show that its game was played. |
@@ -102,9 +93,10 @@ comes from `:local`, which has the first bracelet that this browser was dealt, o
 release without `:unsent` saved. Rolling back to such a release shows that game, and moves that are
 made there are ignored once `:unsent` has one. If neither can be read, each reload deals new charms.
 
-A save holds the first offers of each birthday that's been had. An older save lacks them, and a rollback
-drops them, so those are drawn again from the seed. In an older save they come out the same, so long
-as the word list hasn't changed.
+An earlier release dealt a birthday its first offers even after the years before it had been played
+differently. **A game that strayed in that way isn't put right.** It opens with its charms, finds and
+waiting offers, and so do its kept bracelet and its link. But taking back to a birthday that strayed, or
+growing the bracelet again, deals the offers of its path, which may lack the charm that was chosen.
 
 The box has a record for each bracelet, under a fingerprint of its game. Removing one leaves a small
 mark there, so on a device that's quite full even that can't be saved, and the page says so. Saved

@@ -31,16 +31,10 @@ pub type Game {
   pub readonly finds: List<Find> = [],
   // These are drawn once a year, so putting a birthday off never gets better ones.
   pub readonly offers: Offers?,
-  // Each birthday that's been had keeps its first offers, under the age before it, in case it's had
-  // again. A save from before birthdays could be taken back lacks some. They go when the clasp
-  // closes.
-  first_offers: Map<Age, Offers>? = none,
   pub readonly is_finished: Bool = false,
 }
   claim (@offers is none) == (@bracelet.age() == last_age)
-  claim if @is_finished {
-    @bracelet.age() == last_age and @regrowth is none and @first_offers is none
-  }
+  claim if @is_finished { @bracelet.age() == last_age and @regrowth is none }
   // allow(slow-guard): A game has a few hundred finds at most.
   claim every later in 0..@finds.size {
     every earlier in 0..later { @finds[earlier].word != @finds[later].word }
@@ -66,20 +60,12 @@ pub type Game {
   claim every method {
     if (old self).has_good_offers() { @has_good_offers() }
   }
-  // A birthday's first offers are never forgotten or replaced while the game is played.
-  claim every method {
-    every age: Age {
-      @is_finished
-        or (old self).first_offered(age) is none
-        or @first_offered(age) == (old self).first_offered(age)
-    }
-  }
   // Nothing that's done during a year changes the offers that it would have on coming back to it.
   claim every method {
     if (old self).has_due_offers() { @has_due_offers() }
   }
 
-pub Game is Json
+pub Game is Json { removed = ["first_offers"] }
 
 pub spec fn Game.found_words(self) -> [Text] { @finds.map(find => find.word) }
 
@@ -87,11 +73,10 @@ pub spec fn Game.has_good_offers(self) -> Bool {
   if @offers is some(offered) { favor_new_words(offered, @bracelet, @found_words()) } else { true }
 }
 
-// The offers are those that the game would deal if it came to this year again. That's only false of
-// a save that was written by hand, or with another word list.
-pub spec fn Game.has_due_offers(self) -> Bool {
-  @offers == next_offers(@bracelet, @finds, @seed, @first_offered(@age()))
-}
+// The offers are those that the luck, the charms and the earlier years' finds call for. That's only
+// false of a save that was written by hand, with another word list, or by the release that kept the
+// offers of birthdays that had been taken back.
+pub spec fn Game.has_due_offers(self) -> Bool { @offers == next_offers(@bracelet, @finds, @seed) }
 
 pub fn Game.new(seed: u32) -> Game {
   claim result.bracelet.size() == 3 and result.finds.is_empty() and result.has_good_offers()
@@ -104,7 +89,7 @@ pub fn Game.new(seed: u32) -> Game {
 pub fn Game.starting_with(bracelet: Bracelet, seed: u32) -> Game {
   claim result.has_good_offers() and result.has_due_offers()
 
-  Game { seed, bracelet, offers: next_offers(bracelet, [], seed, none) }
+  Game { seed, bracelet, offers: next_offers(bracelet, [], seed) }
 }
 
 pub fn Game.grown_again(self, regrowth: u32) -> Game {
@@ -141,15 +126,12 @@ pub fn Game.finished_from(seed: u32, bracelet: Bracelet, finds: [Find]) -> Game?
   Game { seed, bracelet, finds, offers: none, is_finished: true }
 }
 
-// A birthday that's been had before has its first offers again, if they still favor new words.
-fn next_offers(bracelet: Bracelet, finds: [Find], seed: u32, first: Offers?) -> Offers? {
+// This year's finds are left out, so coming back to a year deals what it dealt on arriving.
+fn next_offers(bracelet: Bracelet, finds: [Find], seed: u32) -> Offers? {
   if bracelet.age() == last_age { return none }
 
-  found = found_before(bracelet.age(), finds)
-  if first is some(offered) and offers.are_good(offered, bracelet, found) { return offered }
-
   var rng = random.stream(seed, bracelet.age())
-  offers.draw(bracelet, found, edit rng)
+  offers.draw(bracelet, found_before(bracelet.age(), finds), edit rng)
 }
 
 fn found_before(age: Int, finds: [Find]) -> List<Text> {
@@ -168,15 +150,6 @@ proof fn this_years_finds_change_no_count(bracelet: Bracelet, finds: [Find]) {
     found_before(bracelet.age(), finds),
     finds.map(find => find.word),
   )
-}
-
-fn Game.first_offered(self, age: Age) -> Offers? { (try @first_offers).get(age) }
-
-fn Game.remember_offers(edit self) {
-  offered = copy @offers else return
-  var remembered = @first_offers else Map<Age, Offers>()
-  if not remembered.has(@age()) { remembered[@age()] = offered }
-  @first_offers = remembered
 }
 
 pub fn Game.id(self) -> GameId { GameId { seed: @seed, regrowth: @regrowth } }
@@ -278,14 +251,10 @@ pub fn Game.celebrate(edit self, letter: Letter, gap: Int) -> Bool {
 
   claim @finds == old @finds and @is_finished == old @is_finished
   claim if result { @has_good_offers() and @has_due_offers() }
-  claim if result {
-    @first_offered(old @age()) == old (@first_offered(@age()) else @offers)
-  }
 
   if not @can_add(letter, gap) { return false }
-  @remember_offers()
   grown = @bracelet.with_charm(letter, gap)
-  @offers = next_offers(grown, @finds, @seed, @first_offered(grown.age()))
+  @offers = next_offers(grown, @finds, @seed)
   @bracelet = grown
   true
 }
@@ -322,18 +291,14 @@ pub fn Game.take_back(edit self) -> Bool {
   }
 
   claim if result { @has_good_offers() and @has_due_offers() }
-  claim if result {
-    @first_offered(@age()) == ((old self).first_offered(@age()) else @offers)
-  }
 
   if not @can_take_back() { return false }
   younger = @bracelet.at_age(@age() - 1)
   proof a_year_ago_lacks_only_the_newest(@bracelet)
   proof going_back_leaves_the_past_alone(@bracelet, @age() - 1)
   proof this_years_finds_change_no_count(younger, @finds)
-  @offers = next_offers(younger, @finds, @seed, @first_offered(younger.age()))
+  @offers = next_offers(younger, @finds, @seed)
   @bracelet = younger
-  @remember_offers()
   true
 }
 
@@ -348,16 +313,6 @@ pub fn have_and_take_back(edit game: Game, letter: Letter, gap: Int) -> Bool {
   game.celebrate(letter, gap) and game.take_back()
 }
 
-// However the player comes back to a birthday, it has its first offers, unless they'd break the
-// rule that offers favor new words.
-pub proof fn a_birthday_keeps_its_offers(game: Game, first: Offers) {
-  require game.has_due_offers() and game.age() < last_age
-  require game.first_offered(game.age()) == first
-  claim game.offers == first or not favor_new_words(first, game.bracelet, game.found_words())
-
-  this_years_finds_change_no_count(game.bracelet, game.finds)
-}
-
 // Every game begins with its due offers, and every move keeps them. So a game that took birthdays
 // back has the same offers as one that came straight to the same charms and earlier finds.
 pub proof fn the_same_path_has_the_same_offers(one: Game, other: Game) {
@@ -369,17 +324,10 @@ pub proof fn the_same_path_has_the_same_offers(one: Game, other: Game) {
 }
 
 pub fn Game.finish(edit self) {
-  claim identical(self, Game {
-    ..old self,
-    is_finished: @age() == 18,
-    regrowth: @regrowth,
-    first_offers: @first_offers,
-  })
-
+  claim identical(self, Game { ..old self, is_finished: @age() == 18, regrowth: @regrowth })
   claim @is_finished or identical(self, old self)
 
   if @age() < last_age { return }
   @is_finished = true
   @regrowth = none
-  @first_offers = none
 }

@@ -77,7 +77,6 @@ fn first_offer(game: Game) -> Letter { (game.offers else panic("no offers"))[0] 
 
 test "at every age, taking a birthday back leaves the charms, finds and offers as they were" {
   set_time_limit(120s)
-  is_old_save = each(false, true)
   var game = Game(u32(each(0..2)))
   for age in 0..18 {
     for i, word in game.hidden() {
@@ -86,7 +85,6 @@ test "at every age, taking a birthday back leaves the charms, finds and offers a
 
     before = copy game
     expect game.celebrate(first_offer(game), age * 7 % (age + 3))
-    if is_old_save { game.first_offers = none }
     expect game.take_back()
     expect game.bracelet == before.bracelet and game.finds == before.finds
     expect game.offers == before.offers and json.try_decode<Game>(json.encode(game)) == game
@@ -109,35 +107,37 @@ test "birthdays can be taken back as far as the latest find" {
 
 // Has two birthdays with the first offer in the first gap, and takes both back. Returns the
 // second's offers.
-fn go_there_and_back(edit game: Game, is_old_save: Bool) -> Offers? {
+fn go_there_and_back(edit game: Game) -> Offers? {
   expect game.celebrate(first_offer(game), 0)
   offered = copy game.offers
   expect game.celebrate(first_offer(game), 0)
-  if is_old_save { game.first_offers = none }
   expect game.take_back() and game.take_back()
   game = json.decode<Game>(json.encode(game))
   offered
 }
 
-test "a birthday keeps its offers, though the year before it gains finds or ends in another gap" {
+test "a birthday is dealt afresh if the year before it gains finds or ends in another gap" {
   set_time_limit(120s)
   var game = Game(u32(each(2, 3, 6)))
-  offered = go_there_and_back(edit game, each(false, true))
+  var straight = copy game
+  offered = go_there_and_back(edit game)
   gap = each(0, 1)
   if gap == 0 {
-    for word in game.hidden() { expect game.ring(word) == :fresh }
+    for word in game.hidden() {
+      expect game.ring(word) == :fresh and straight.ring(word) == :fresh
+    }
   }
 
-  expect game.celebrate(first_offer(game), gap) and game.offers == offered
-  expect next_offers(game.bracelet, game.finds, game.seed, none) != offered
+  expect game.celebrate(first_offer(game), gap) and straight.celebrate(first_offer(straight), gap)
+  expect game.offers == straight.offers and game.offers != offered
 }
 
-test "offers are drawn afresh where one of the first would open nothing, but not forgotten" {
+test "each of two paths has its own offers, however often the player goes between them" {
   var game = Game(9)
-  offered = go_there_and_back(edit game, false)
-  expect game.celebrate(first_offer(game), 1) and game.offers != offered
+  offered = go_there_and_back(edit game)
+  expect offered == ['e', 'o', 'l']
+  expect game.celebrate(first_offer(game), 1) and game.offers == ['p', 'o', 'e']
   afresh = copy game.offers
-  expect afresh == next_offers(game.bracelet, game.finds, game.seed, none)
   expect game.celebrate(first_offer(game), 0) and game.take_back() and game.offers == afresh
   expect game.take_back() and game.celebrate(first_offer(game), 0) and game.offers == offered
 }

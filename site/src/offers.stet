@@ -38,21 +38,6 @@ pub spec fn favor_new_words(offered: [Letter], bracelet: Bracelet, found: [Text]
     })
 }
 
-pub fn are_good(offered: [Letter], bracelet: Bracelet, found: [Text]) -> Bool {
-  proved require bracelet.age() < last_age
-  claim result == favor_new_words(offered, bracelet, found)
-
-  var rng = random.new(0)  // Luck plays no part here.
-  prospects = score_letters(bracelet, found, edit rng)
-  prove every letter: Letter {
-    prospects[letter - 'a'].letter == letter
-      and (prospects[letter - 'a'].opens > 0) == is_useful(bracelet, found, letter)
-  }
-
-  offered.all(letter => prospects[letter - 'a'].opens > 0)
-    or prospects.all(prospect => prospect.opens == 0 or offered.has(prospect.letter))
-}
-
 pub fn draw(bracelet: Bracelet, found: [Text], edit rng: Rng) -> Offers {
   proved require bracelet.age() < last_age
   claim favor_new_words(result, bracelet, found)

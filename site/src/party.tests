@@ -3,8 +3,8 @@ import test_tabs { BrowserTab, css, open_tab }
 import ./game { Game }
 import ./helpers { game_with, offering, strung }
 import ./page_helpers {
-  SilentSpeaker, are_all_inside, give_it, have_birthday, open_game, open_latest, saved_game, screen_of, shown, spell,
-  try_charm, type_letters,
+  SilentSpeaker, are_all_inside, give_it, have_birthday, open_game, open_latest, saved_game,
+  screen_of, shown, spell, try_charm, type_letters,
 }
 import ./speaker { Speaker }
 
@@ -119,6 +119,39 @@ test "a birthday keeps its offers until a word is found in an earlier year" {
   tab.click(undo)
   for word in "loll loot lot lotto toll too tool toot tot".words() { spell(tab, word) }
   expect have_birthday(tab, 2, 0) == "S A I" and peek(tab) == "N P A"
+}
+
+// An earlier release wrote these. It had offered this game an R that its path doesn't deal.
+const strayed_save: Str = embed "strayed_save.json"
+const strayed_heirloom: Str = embed "strayed_heirloom.json"
+const strayed_link = "/#gift=hN8wKrXBxensR1N0cmF5ZWRPAAx4ACEJABGdAByxACBZgak4tQK0Fjm1ABhsBBhyAxhzBRhoBhh3BxhsCBhwCRhvChhsCxhzDBhlDRhlDhhyDxh0EBhvERhlEhhwExhyFBhkARhvAhh0Aw7ebbe089"
+
+test "a game that had strayed opens as it was, and can be played to the end" {
+  set_time_limit(240s)
+  tab = open_tab("/")
+  tab.store(:unsent, "game", strayed_save)
+  tab.reload()
+  expect shown(tab, ".charm") == "L R S O T" and shown(tab, ".kept li, .lost li") == "TOSS LOT"
+  expect peek(tab) == "H A E"
+  for age in 2..18 { _ = have_birthday(tab, 0, age) }
+  tab.click("Close the clasp and listen")
+  tab.click("Close it")
+  expect tab.is_visible("You found 2 words, and kept 0.")
+}
+
+test "a finished bracelet that had strayed has its years, in the box and by its link" {
+  tab = open_tab("/")
+  tab.store_file("box/26e633713393824d4396bb989dee32da", strayed_heirloom.bytes)
+  tab.reload()
+  open_latest(tab)
+  expect give_it(tab) == strayed_link
+  for one in [tab, open_tab(strayed_link, browser: "friend")] {
+    expect shown(one, ".charm") == "L R S H W L P O L S E E R T O E P R D O T"
+    one.type("Age", "1")
+    expect shown(one, ".charm") == "L S O T" and shown(one, ".lost li") == "LOT"
+    one.type("Age", "2")
+    expect shown(one, ".charm") == "L R S O T" and shown(one, ".found li") == "TOSS"
+  }
 }
 
 test "taking back the last birthday is saved, and shows in another tab" {
