@@ -1,7 +1,9 @@
-import test_tabs { BrowserTab, css, open_tab, wait }
-import ./helpers { tea_childhood }
+import test_tabs { BrowserTab, css, open_blank_tab, open_tab, wait }
+import ./gift { Gift }
+import ./helpers { fullest_childhood, tea_childhood }
 import ./page_helpers {
-  SilentSpeaker, begin_again, close_the_clasp, last_notes, open_game, open_latest, shown,
+  SilentSpeaker, are_all_inside, begin_again, screen_of, close_the_clasp, last_notes, open_game,
+  open_latest, shown,
 }
 import ./speaker { Speaker }
 
@@ -65,4 +67,51 @@ test "a word rings on that year's charms, and turning to another year stops the 
   tab.click("A year later")
   wait(1s)
   expect shown(tab, ".lyric") == "" and tab.is_visible("Play the medley")
+}
+
+// Returns the index and the top edge of each word that's wholly in sight.
+fn words_in_sight(tab: BrowserTab) -> List<(Int, F64)> {
+  (paper, sheet) = (tab.bounding_box(css(".paper")), tab.bounding_box(css(".sheet")))
+  top = max(paper.y, sheet.y)
+  bottom =
+    min(min(paper.y + paper.height, sheet.y + sheet.height), tab.bounding_box(css("footer")).y)
+  var seen = List<(Int, F64)>()
+  for i, word in tab.bounding_boxes(css(".words li")) {
+    if top <= word.y <= bottom - word.height { seen.push((i, word.y)) }
+  }
+
+  seen
+}
+
+test "on a small phone on its side, every word can be scrolled to, three rows at a time" {
+  set_time_limit(240s)
+  (width, height) = each((667, 331), (640, 304), (740, 304))
+  screen = screen_of(F64(width), F64(height))
+  tab = open_blank_tab()
+  tab.add_touch_screen()
+  tab.set_reduced_motion(true)
+  tab.resize(width, height)
+  tab.visit("/#" + gift.wrap(Gift { name: "", game: fullest_childhood() }))
+  if each(false, true) {
+    tab.click("Keep it")
+    tab.click(css(".tile"))
+  }
+
+  tab.click("A year earlier")
+  expect shown(tab, "output") == "Age 17" and are_all_inside(tab, ".paper, .charm", screen)
+  expect tab.count(css(".lost li")) > 0 and tab.count(css(".found li")) > 10
+
+  var seen = Set<Int>(), most_rows = 0
+  for _ in 0..20 {
+    in_sight = words_in_sight(tab)
+    for (index, _) in in_sight { seen.add(index) }
+    most_rows = max(most_rows, Set.of(in_sight.map(word => "{word.1}")).size)
+    tab.scroll_by(css(".paper"), 0.0, 100.0)
+  }
+
+  expect seen.size == tab.count(css(".words li")) and most_rows >= 3
+  expect are_all_inside(tab, "footer button", screen)
+  expect not tab.overflows_horizontally(css("html, .paper, .sheet"))
+  tab.click("A year later")
+  expect shown(tab, "output") == "Age 18"
 }
