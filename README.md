@@ -112,8 +112,11 @@ These are only tested:
 - Saving. test/crash.py kills Chromium after each kind of move, and reads the game back.
   test/full_box.py does the same to a box of over 100 bracelets, with over 200 finds each.
 - The rules for names, that a gift leaves the record alone, and that the box leaves the game alone.
-- Two tabs on one game, and the layout on a phone. If two tabs save within a few hundredths of a second
-  of each other, one change may be lost, since a browser has no lock on its storage.
+- The layout on a phone. test/layout.py checks on every screen, at thirteen sizes, that each word and
+  control can be scrolled wholly into sight. A kept bracelet or a gift has room for three rows of words,
+  and the game for two. On a small phone on its side, a kept bracelet's buttons come after its words.
+- Two tabs on one game. If two tabs save within a few hundredths of a second of each other, one change
+  may be lost, since a browser has no lock on its storage.
 
 ## The code
 

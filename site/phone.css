@@ -35,4 +35,16 @@
   .page:has(.stage) .paper { grid-area: 3 / 2; height: auto; }
   .page .paper > * { padding-block: 0.4rem; }
   .page .paper h2 { font-size: 1.25rem; }
+
+  /* The lists never shrink below two rows of words, or three in an album. The paper scrolls instead. */
+  .page .paper { overflow-y: auto; }
+  .page .sheet { min-height: 4.5rem; }
+  .page .album .sheet { min-height: 7rem; }
+  .page .sticky { position: static; }
+}
+
+/* A small phone never has room for all of an album's parts, so they scroll as one. */
+@media (max-height: 24rem) and (min-width: 36rem) {
+  .page .album .sheet { flex: none; overflow-y: visible; }
+  .page .back { padding-inline: 0; }
 }
