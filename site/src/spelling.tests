@@ -1,4 +1,4 @@
-import test_tabs { css, wait }
+import test_tabs { BrowserTab, css, wait }
 import ./helpers { game_with }
 import ./page_helpers { SilentSpeaker, open_game, shown, spell, type_letters }
 import ./speaker { Speaker }
@@ -69,6 +69,32 @@ test "Enter still rings the word after a click that missed a charm" {
   tab.focus(css("#stage"))
   tab.press("enter")
   expect shown(tab, ".rung") == "TEA"
+}
+
+fn tab_to(tab: BrowserTab, target: Str) {
+  for _ in 0..40 {
+    tab.press("tab")
+    if tab.is_focused(target) { return }
+  }
+
+  panic("Tab never reaches {target}.")
+}
+
+test "Enter rings the word after a click on a button, and presses a button that Tab moved to" {
+  tab = open_game(game_with("tea"))
+  for target in ["T sun", "A star", "T sun", "T sun", "Take back a letter"] { tab.click(target) }
+  tab.press("enter")
+  expect shown(tab, ".kept li") == "TAT"
+
+  type_letters(tab, "tea")
+  tab.click("Turn the sound off")
+  tab.press("enter")
+  expect shown(tab, ".kept li") == "TEA TAT" and tab.is_visible("Turn the sound on")
+
+  type_letters(tab, "ate")
+  tab_to(tab, "Take back a letter")
+  tab.press("enter")
+  expect shown(tab, ".letters") == "AT" and shown(tab, ".kept li") == "TEA TAT"
 }
 
 test "the middle of the bracelet counts down the words that are left" {
