@@ -97,6 +97,63 @@ test "Enter rings the word after a click on a button, and presses a button that 
   expect shown(tab, ".letters") == "AT" and shown(tab, ".kept li") == "TEA TAT"
 }
 
+const controls: List<Text> = [
+  "Open the jewelry box", "Turn the sound off", "Start over", "Help", "T sun", "E heart", "A star",
+  "Q balloon", "Take back a letter", "Ring it", "Clear the letters", "Take back this birthday",
+  "Hint for a word of 3 letters", "TEE", "Turn two",
+]
+
+// Returns two tabs that share nothing, and that each have TEA waiting.
+fn open_twins() -> List<BrowserTab> {
+  var twins = List<BrowserTab>()
+  for browser in ["one", "other"] {
+    tab = open_game(game_with("teaq", "tee"), browser: browser)
+    type_letters(tab, "tea")
+    expect tab.count(css("button, a")) == controls.size
+    twins.push(tab)
+  }
+
+  twins
+}
+
+test "whatever was clicked last, Enter does what Ring it does while letters are waiting" {
+  set_time_limit(120s)
+  control = controls[each(0..controls.size)]
+  uses_keys = each(false, true)
+  twins = open_twins()
+  for tab in twins {
+    if uses_keys { tab_to(tab, "Take back a letter") }
+    tab.click(control)
+    if uses_keys and tab.is_visible(css("dialog")) {
+      for key in ["tab", "escape"] { tab.press(key) }
+    }
+
+    for way_back in ["Back to my game", "Keep this one", "Back to the bracelet", "Not yet"] {
+      if tab.is_visible(way_back) { tab.click(way_back) }
+    }
+
+    if shown(tab, ".letters") == "" { type_letters(tab, "tea") }
+  }
+
+  // A key that's held down mustn't go on to press the button.
+  twins[0].key_down("enter")
+  twins[0].key_repeat("enter")
+  twins[0].key_up("enter")
+  twins[1].click("Ring it")
+  expect twins[0].screen() == twins[1].screen()
+}
+
+test "whatever Tab moves to, Enter does what a click on it does" {
+  set_time_limit(120s)
+  control = controls[each(0..controls.size)]
+  twins = open_twins()
+  for tab in twins { tab.click("A star") }
+  tab_to(twins[0], control)
+  twins[0].press("enter")
+  twins[1].click(control)
+  expect twins[0].screen() == twins[1].screen()
+}
+
 test "the middle of the bracelet counts down the words that are left" {
   tab = open_game(game_with("tea", "ate eat tat tea"))
   expect shown(tab, ".prompt") == "1 word is hiding."
