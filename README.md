@@ -15,7 +15,9 @@ It's written in Stet, whose pages are experimental. It has only been tried in Ch
 ## How to play
 
 - **Spell.** Tap charms or type, then press *Ring it* or Enter. Backspace takes back a letter, and
-  Escape clears them. Tap a blank in the diary to uncover a letter and hear that word's tune.
+  Escape clears them. Tap a blank in the diary to uncover a letter and hear that word's tune. While
+  letters are waiting, Enter rings them whatever you last clicked. On a button that you've moved to by
+  Tab, even a charm, it presses that button.
 - **Grow.** Have a birthday whenever you like. Try each of the three charms in any gap, see which
   words it would cost, and add one. Putting a birthday off doesn't change its offers.
 - **Take back.** From one to eighteen, *Take back this birthday* takes off the newest charm, with no

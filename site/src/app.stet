@@ -27,6 +27,8 @@ view Page() {
     class="page dark"
     class.deciding={party.is_on and screen.current == :game}
     on.keydown={press(event)}
+    on.keyup={spelling.note_key(event)}
+    on.pointerdown={spelling.note_click()}
   >
     <Paints/>
     <Masthead/>
@@ -57,6 +59,7 @@ view GameInProgress() {
 }
 
 fn press(event: KeyEvent) {
+  spelling.note_key(event)
   if screen.current != :game { return }
 
   if party.is_on {

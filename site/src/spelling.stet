@@ -14,7 +14,12 @@ pub view SpellingStage() {
   <Stage
     ring={ring}
     lit_gaps={play.current.bracelet.gaps_along(play.taps.places)}
-    on.keydown.enter={if event.target_is_self { play.ring() }}
+    on.keydown.enter={
+      if event.target_is_self {
+        event.stop_propagation()
+        play.ring()
+      }
+    }
   >
     for place, charm in play.current.bracelet.charms {
       <HangingCharm
@@ -31,7 +36,6 @@ pub view SpellingStage() {
           }
         }
         on.click={play.tap(place)}
-        on.keydown.enter={ring_if_begun(event)}
       />
     }
     <Middle>
@@ -97,11 +101,16 @@ view Controls() {
   </div>
 }
 
-// A charm has the focus once it's been clicked, and Enter would otherwise tap it again.
-fn ring_if_begun(event: KeyEvent) {
-  if play.taps.places.is_empty() { return }
-  event.prevent_default()
-  play.ring()
+// A click leaves the focus on its button, but only one that was reached by Tab should take Enter.
+var is_focus_from_click = false
+
+pub fn note_click() { @is_focus_from_click = true }
+
+// If Tab comes from the browser's own bar, the page only hears it let go. A dialog gives the focus
+// back when it closes, so a Tab in there doesn't count.
+pub fn note_key(event: KeyEvent) {
+  if event.key != "Tab" or event.ctrl or event.meta or event.alt { return }
+  if Window.find("dialog", "id").is_empty() { @is_focus_from_click = false }
 }
 
 pub fn press(event: KeyEvent) {
@@ -119,6 +128,11 @@ pub fn press(event: KeyEvent) {
     play.clear()
   } else if key == "enter" and event.target_is_self {
     play.ring()
+  } else if key == "enter" and @is_focus_from_click and not play.taps.places.is_empty() {
+    play.ring()
+
+    // If Enter is held down, it would go on to press the button.
+    Window.focus("stage")
   } else {
     return
   }

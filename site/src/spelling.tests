@@ -1,4 +1,5 @@
-import test_tabs { BrowserTab, css, wait }
+import json
+import test_tabs { BrowserTab, css, open_tab, wait }
 import ./helpers { game_with }
 import ./page_helpers { SilentSpeaker, open_game, shown, spell, type_letters }
 import ./speaker { Speaker }
@@ -103,55 +104,75 @@ const controls: List<Text> = [
   "Hint for a word of 3 letters", "TEE", "Turn two",
 ]
 
-// Returns two tabs that share nothing, and that each have TEA waiting.
-fn open_twins() -> List<BrowserTab> {
-  var twins = List<BrowserTab>()
-  for browser in ["one", "other"] {
-    tab = open_game(game_with("teaq", "tee"), browser: browser)
-    type_letters(tab, "tea")
-    expect tab.count(css("button, a")) == controls.size
-    twins.push(tab)
-  }
+// Opening a tab is slow, so these tests put the same two back as they were, with TEA waiting.
+fn reset(tab: BrowserTab, saved: Str) {
+  go_back_to_spelling(tab)
+  if tab.is_visible("Turn the sound on") { tab.click("Turn the sound on") }
+  tab.store(:unsent, "game", saved)
+  tab.press("escape")
+  type_letters(tab, "tea")
+  expect tab.count(css("button, a")) == controls.size
+}
 
-  twins
+fn go_back_to_spelling(tab: BrowserTab) {
+  for way_back in ["Back to my game", "Keep this one", "Back to the bracelet", "Not yet"] {
+    if tab.is_visible(way_back) { tab.click(way_back) }
+  }
 }
 
 test "whatever was clicked last, Enter does what Ring it does while letters are waiting" {
   set_time_limit(120s)
-  control = controls[each(0..controls.size)]
   uses_keys = each(false, true)
-  twins = open_twins()
-  for tab in twins {
-    if uses_keys { tab_to(tab, "Take back a letter") }
-    tab.click(control)
-    if uses_keys and tab.is_visible(css("dialog")) {
-      for key in ["tab", "escape"] { tab.press(key) }
+  saved = json.encode(game_with("teaq", "tee"))
+  (keyed, clicked) = (open_tab("/"), open_tab("/", browser: "other"))
+  for control in controls {
+    for tab in [keyed, clicked] {
+      reset(tab, saved)
+      if uses_keys { tab_to(tab, "Take back a letter") }
+      tab.click(control)
+      if uses_keys and tab.is_visible(css("dialog")) {
+        for key in ["tab", "escape"] { tab.press(key) }
+      }
+
+      go_back_to_spelling(tab)
+      if shown(tab, ".letters") == "" { type_letters(tab, "tea") }
     }
 
-    for way_back in ["Back to my game", "Keep this one", "Back to the bracelet", "Not yet"] {
-      if tab.is_visible(way_back) { tab.click(way_back) }
-    }
-
-    if shown(tab, ".letters") == "" { type_letters(tab, "tea") }
+    // A key that's held down mustn't go on to press the button.
+    keyed.key_down("enter")
+    keyed.key_repeat("enter")
+    keyed.key_up("enter")
+    clicked.click("Ring it")
+    expect (control, keyed.screen()) == (control, clicked.screen())
   }
-
-  // A key that's held down mustn't go on to press the button.
-  twins[0].key_down("enter")
-  twins[0].key_repeat("enter")
-  twins[0].key_up("enter")
-  twins[1].click("Ring it")
-  expect twins[0].screen() == twins[1].screen()
 }
 
 test "whatever Tab moves to, Enter does what a click on it does" {
   set_time_limit(120s)
-  control = controls[each(0..controls.size)]
-  twins = open_twins()
-  for tab in twins { tab.click("A star") }
-  tab_to(twins[0], control)
-  twins[0].press("enter")
-  twins[1].click(control)
-  expect twins[0].screen() == twins[1].screen()
+  saved = json.encode(game_with("teaq", "tee"))
+  (keyed, clicked) = (open_tab("/"), open_tab("/", browser: "other"))
+  for control in controls {
+    for tab in [keyed, clicked] {
+      reset(tab, saved)
+      tab.click("A star")
+    }
+
+    tab_to(keyed, control)
+    keyed.press("enter")
+    clicked.click(control)
+    expect (control, keyed.screen()) == (control, clicked.screen())
+  }
+}
+
+// The page hears nothing of such a Tab after the last click, until the key is let go.
+test "Enter presses a button that Tab has moved to from outside the page" {
+  tab = open_game(game_with("tea"))
+  tab.key_down("tab")
+  for charm in ["T sun", "E heart", "A star"] { tab.click(charm) }
+  tab.focus("Take back a letter")
+  tab.key_up("tab")
+  tab.press("enter")
+  expect shown(tab, ".letters") == "TE"
 }
 
 test "the middle of the bracelet counts down the words that are left" {
