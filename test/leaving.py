@@ -1,0 +1,108 @@
+#!/usr/bin/env -S python3 -B
+"""Leaves the built page while it's playing, comes back by Back, and listens in real time.
+
+The page tests can't, since their Back loads the page afresh. A browser keeps it, sound and all.
+"""
+
+import os
+import signal
+import threading
+import time
+from concurrent.futures import ThreadPoolExecutor
+from pathlib import Path
+
+import chromium
+from full_box import open_latest
+from screens import FULLEST, open_game, wait_for
+
+METER = Path(__file__).with_name("meter.js").read_text()
+
+READ_TEXTS = "(selector) => [...document.querySelectorAll(selector)].map((it) => it.textContent)"
+
+NOTE_FIRST_WORD = """() => void new MutationObserver(() => {
+  window.firstWord ??= document.querySelector(".lyric")?.textContent;
+}).observe(document.body, { childList: true, subtree: true })"""
+
+
+def shown(tab, selector):
+    return tab.call(READ_TEXTS, selector)
+
+
+def leave_and_come_back(tab, seconds):
+    send = tab.browser.send
+    send("Page.navigate", tab.session, url=tab.browser.address + "icon.svg")
+    time.sleep(seconds)
+    history = send("Page.getNavigationHistory", tab.session)
+    before = history["entries"][history["currentIndex"] - 1]
+    send("Page.navigateToHistoryEntry", tab.session, entryId=before["id"])
+    restored = "BackForwardCacheRestore"
+    tab.browser.wait_for(lambda message: message.get("params", {}).get("type") == restored)
+
+
+def expect_silence(tab):
+    peak = tab.call("meter.peak", 2)
+    assert peak == 0, f"The sound reaches {peak}."
+    assert shown(tab, ".charm-lit, .lyric, .rung, .sounding") == []
+
+
+def finished_game(browser):
+    return open_game(browser, FULLEST, METER)
+
+
+def kept_bracelet_at_ten(browser):
+    tab = finished_game(browser)
+    open_latest(tab)
+    tab.click(*["A year earlier"] * 8)
+    assert shown(tab, "output") == ["Age 10"]
+    return tab
+
+
+def test_a_medley_stops_and_can_be_played_again(browser, open_it, seconds_away):
+    tab = open_it(browser)
+    tab.click("Play the medley")
+    assert tab.call("meter.peak", 3) > 0.01
+    leave_and_come_back(tab, seconds_away)
+    expect_silence(tab)
+
+    tab.call(NOTE_FIRST_WORD)
+    tab.click("Play the medley")
+    assert tab.call("meter.peak", 1) > 0.01
+    wait_for(tab, ".lyric")
+    assert tab.call("() => firstWord") == shown(tab, ".kept:not(.found, .regained) li")[0]
+
+
+CASES = [
+    (test_a_medley_stops_and_can_be_played_again, open_it, seconds_away)
+    for seconds_away in (35, 2)
+    for open_it in (finished_game, kept_bracelet_at_ten)
+]
+
+
+def run(address, test, *arguments):
+    with chromium.new_disk() as disk, chromium.launch(address, disk) as browser:
+        deadline = threading.Timer(240, os.killpg, [browser.process.pid, signal.SIGKILL])
+        deadline.start()
+        try:
+            test(browser, *arguments)
+        finally:
+            deadline.cancel()
+
+
+def main():
+    if not chromium.locate():
+        Path(os.environ["SKIP_FILE"]).write_text("Chromium wasn't found.")
+        return
+
+    address = chromium.serve(os.environ["SITE"])
+    with ThreadPoolExecutor(4) as pool:
+        runs = [(case, pool.submit(run, address, *case)) for case in CASES]
+    faults = [
+        f"{' '.join(getattr(part, '__name__', str(part)) for part in case)}: {it.exception()!r}"
+        for case, it in runs
+        if it.exception()
+    ]
+    assert not faults, "\n" + "\n".join(faults)
+
+
+if __name__ == "__main__":
+    main()
