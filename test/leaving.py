@@ -12,8 +12,9 @@ from concurrent.futures import ThreadPoolExecutor
 from pathlib import Path
 
 import chromium
+from crash import CLICK_FIRST
 from full_box import open_latest
-from screens import FULLEST, open_game, wait_for
+from screens import FULLEST, fullest_at, open_game, wait_for
 
 METER = Path(__file__).with_name("meter.js").read_text()
 
@@ -71,10 +72,30 @@ def test_a_medley_stops_and_can_be_played_again(browser, open_it, seconds_away):
     assert tab.call("() => firstWord") == shown(tab, ".kept:not(.found, .regained) li")[0]
 
 
+def test_any_other_sound_stops_echo_and_all(browser, age, *selectors):
+    tab = open_game(browser, FULLEST if age is None else fullest_at(age), METER)
+    for selector in selectors:
+        tab.call(CLICK_FIRST, selector)
+    assert tab.call("meter.peak", 0.1) > 0.01
+    leave_and_come_back(tab, 0.5)
+    expect_silence(tab)
+    tab.click("T sun")
+    assert tab.call("meter.peak", 0.5) > 0.01
+
+
 CASES = [
     (test_a_medley_stops_and_can_be_played_again, open_it, seconds_away)
     for seconds_away in (35, 2)
     for open_it in (finished_game, kept_bracelet_at_ten)
+] + [
+    (test_any_other_sound_stops_echo_and_all, *steps)
+    for steps in [
+        (3, ".kept li:last-child button"),
+        (3, ".hiding li:last-child button"),
+        (3, ".sticky .primary", ".offer", ".gap", ".paper .primary:enabled"),
+        (None, ".charm"),
+        (None, "[href='/#box']", ".tile", ".found button"),
+    ]
 ]
 
 

@@ -126,6 +126,16 @@ def test_a_tap_wakes_sound_that_the_browser_has_suspended(browser):
     assert tab.call("ear.isAwake")
 
 
+def test_a_medley_that_the_browser_has_held_up_doesnt_outlast_its_stop_button(browser):
+    tab = open_game(browser, "tea" + "q" * 18, found=["tee", "tea"])
+    tab.click("Close the clasp and listen")
+    tab.wait_for_button("Stop")
+    tab.call("ear.playUntil", 1)
+    tab.wait_for_button("Play the medley")
+    tab.call("ear.playToEnd")
+    expect_silence(tab, 4.5, TAPE_END)
+
+
 def main():
     if not chromium.locate():
         Path(os.environ["SKIP_FILE"]).write_text("Chromium wasn't found.")

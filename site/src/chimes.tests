@@ -1,6 +1,10 @@
-import test_tabs { css, wait }
-import ./helpers { finished, game_with }
-import ./page_helpers { SilentSpeaker, last_pitches, open_game, shown, spell }
+import json
+import test_tabs { css, open_tab, wait }
+import ./gift { Gift }
+import ./helpers { finished, game_with, tea_childhood }
+import ./page_helpers {
+  SilentSpeaker, last_pitches, open_game, open_latest, remove_it, shown, spell,
+}
 
 with test_tabs, Speaker = SilentSpeaker {}
 
@@ -105,4 +109,46 @@ test "however a word is tapped or typed, new or known, its tune repeats the chim
     tab.click("Ring it")
     expect shown(tab, ".rung") == "TEE" and last_pitches() == heard
   }
+}
+
+test "wherever a medley plays and whatever happens next, it goes on exactly while Stop is offered" {
+  set_time_limit(120s)
+  link = "/#" + gift.wrap(Gift { name: "", game: tea_childhood(seed: 2) })
+  place = each("/", "the box", link)
+  tab = open_game(tea_childhood())
+  for happening in 0..8 {
+    tab.store(:unsent, "game", json.encode(tea_childhood()))
+    if place == "the box" { open_latest(tab) } else { tab.visit(place) }
+    tab.click("Play the medley")
+    wait(2200ms)
+    hushes = Speaker.hush.calls.size
+    match happening {
+      0 => tab.click("T sun")
+      1 => tab.click("EATS")
+      2 => tab.hide()
+      3 => tab.click("Turn the sound off")
+      4 => tab.store(:unsent, "game", json.encode(game_with("tea")))
+      5 => tab.click("Open the jewelry box")
+      6 => tab.click("Stop")
+      else => wait(10s)
+    }
+
+    tab.show()
+    goes_on = happening is 0 | 2 | 3
+    expect (happening, Speaker.hush.calls.size == hushes) == (happening, goes_on)
+    expect (happening, tab.is_visible("Stop")) == (happening, goes_on)
+    if goes_on { tab.click("Stop") }
+    if happening == 3 { tab.click("Turn the sound on") }
+  }
+}
+
+test "no medley starts in the box, if Back leads there while the clasp's question is open" {
+  tab = open_game(game_with("teaqqqqqqqqqqqqqqqqqq", "tea"))
+  for target in ["Open the jewelry box", "Back to my game", "Close the clasp and listen"] {
+    tab.click(target)
+  }
+
+  tab.back()
+  if tab.is_visible("Close it") { tab.click("Close it") }
+  expect tab.is_visible("Your jewelry box") and Speaker.play.calls.size == 0
 }
