@@ -28,7 +28,8 @@ It's written in Stet, whose pages are experimental. It has only been tried in Ch
   birthday that's had again has the same offers if the finds and choices before it are the same, and
   otherwise has those of a game that took the new path from the start.
 - **Listen.** At eighteen, find your last words and close the clasp. The medley plays them in the
-  order that you found them, and you can tap the charms to join in.
+  order that you found them, and you can tap the charms to join in. Leaving the page stops any sound,
+  but switching tabs doesn't.
 
 Words have three to nine letters. The list has about 10,000 and was written for this game, so it
 lacks some real words, mostly long ones. A letter can be on several charms, so a later charm can bring
@@ -110,7 +111,9 @@ These are only tested:
   with what then happens, and the medley with the words that are left.
 - What comes out of the speaker. test/speaker.py records the built page's Web Audio, on a clock that
   the test moves. It checks each note's pitch and time, that a tap cuts a tune short, and that a muted
-  page is silent, echo and all. No test uses a real sound device.
+  page is silent, echo and all. It also holds a medley's sound up, and checks that the rest is dropped
+  when *Stop* goes. test/leaving.py leaves the page during each kind of sound, comes back by Back, and
+  listens in real time. No test uses a real sound device.
 - Saving. test/crash.py kills Chromium after each kind of move, and reads the game back.
   test/full_box.py does the same to a box of over 100 bracelets, with over 200 finds each.
 - The rules for names, that a gift leaves the record alone, and that the box leaves the game alone.

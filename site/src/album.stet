@@ -12,7 +12,6 @@ import ./years
 
 pub view Album(game: Game, heading: view(), buttons: view()) {
   var age: Age = last_age
-  var is_medley = false
   live year = history.look_back(game, @age)
 
   fn turn_to(next: Age) {
@@ -21,21 +20,16 @@ pub view Album(game: Game, heading: view(), buttons: view()) {
   }
 
   fn play_medley() {
-    @is_medley = true
-    chimes.perform(music.medley(@year.bracelet, @year.medley))
+    chimes.perform(music.medley(@year.bracelet, @year.medley), as_medley: true)
   }
 
-  fn play_word(word: Str) {
-    @is_medley = false
-    chimes.perform(music.tune(@year.bracelet, word))
-  }
+  fn play_word(word: Str) { chimes.perform(music.tune(@year.bracelet, word)) }
 
   <MedleyStage
     strand={@year.bracelet}
     medley={@year.medley}
     caption="at age {@age}"
     marks_newest={@age > 0}
-    is_playing={@is_medley and chimes.perform.running}
     on.play={play_medley()}
   />
   <aside class="paper album" aria-label="Its years">

@@ -1,4 +1,5 @@
 // Rings the charms, and keeps what the page shows in time with what's heard.
+import browser
 import storage
 import ./bracelet { Serial, most_charms }
 import ./music { Chime, Cue, Note }
@@ -9,6 +10,9 @@ pub live is_muted = @muted.value
 
 // This is the letter of a tune that's sounding.
 pub var cue: Cue? = none
+
+var is_medley = false
+pub live is_medley_playing = perform.running and @is_medley
 
 // Each charm swings whenever its count goes up.
 pub var strikes = List.filled(most_charms, 0)
@@ -47,9 +51,19 @@ pub fn stop() {
   @cue = none
 }
 
-pub action perform(notes: List<Note>) {
+// A browser may keep a page that's been left, and would go on with its sound after Back.
+task fall_silent_on_leaving {
+  window.on_pagehide(event => {
+    if not event.persisted { return }
+    stop()
+    Speaker.silence()
+  })
+}
+
+pub action perform(notes: List<Note>, as_medley: Bool = false) {
   restart if running
 
+  @is_medley = as_medley
   @cue = none
   Speaker.hush()
   apply_mute()
@@ -67,4 +81,7 @@ pub action perform(notes: List<Note>) {
 
   await sleep(music.beat_length * 3)
   @cue = none
+
+  // Stop is about to go, and notes are still waiting if the browser has held the sound up.
+  if as_medley { Speaker.hush() }
 }

@@ -19,7 +19,6 @@ pub view FinaleStage() {
     medley={play.kept}
     caption="to take with you"
     notice={play.notice}
-    is_playing={play.is_medley_playing}
     on.play={play.play_medley()}
   />
 }
@@ -28,7 +27,6 @@ pub view MedleyStage(
   strand: Bracelet,
   medley: [Find],
   caption: Str,
-  is_playing: Bool,
   on.play,
   marks_newest: Bool = false,
   notice: Str = "",
@@ -55,7 +53,7 @@ pub view MedleyStage(
         }
         <p role="status">{notice}</p>
       </div>
-      if is_playing {
+      if chimes.is_medley_playing {
         <button class="ghost" on.click={chimes.stop()}>
           <Icon name={icons.circle_stop}/>"Stop"
         </button>

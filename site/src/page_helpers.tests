@@ -106,6 +106,7 @@ pub data SilentSpeaker {}
 pub SilentSpeaker is Speaker {
   fn play(self, _notes: [Note]) {}
   fn hush(self) {}
+  fn silence(self) {}
   fn set_muted(self, _is_muted: Bool) {}
 }
 

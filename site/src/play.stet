@@ -37,8 +37,6 @@ pub var notice = ""
 // This is the word whose tune was played last. It's empty for a hint, and for the medley.
 pub var last_rung = ""
 
-pub live is_medley_playing = chimes.perform.running and @last_rung.is_empty()
-
 // This counts the letters that have been uncovered, by the game and the hidden word.
 var hints = Map<(GameId, Text), Int>()
 
@@ -195,7 +193,7 @@ pub fn finish(seen: Game) {
 
 pub fn play_medley() {
   clear()
-  chimes.perform(music.medley(@current.bracelet, @current.finds))
+  chimes.perform(music.medley(@current.bracelet, @current.finds), as_medley: true)
   show_stage()
 }
 

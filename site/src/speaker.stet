@@ -10,6 +10,9 @@ pub port Speaker {
 
   // Drops the notes that haven't begun, and lets the others ring on.
   hush()
+
+  // Cuts off all sound, even the echo.
+  silence()
   set_muted(is_muted: Bool)
 }
 
@@ -18,6 +21,7 @@ pub data WebSpeaker {}
 pub WebSpeaker is Speaker {
   fn play(self, notes: [Note]) { schedule(notes) }
   fn hush(self) { drop_waiting() }
+  fn silence(self) { replace_mixer() }
   fn set_muted(self, is_muted: Bool) {
     set_volume(if is_muted { 0.0 } else { 1.0 })
   }
@@ -33,12 +37,11 @@ var recordings = Map<Chime, AudioBuffer>()
 var scheduled = List<Scheduled>()
 
 fn open_mixer() -> Mixer? {
-  if @mixer is none and window.supports("AudioContext") { @mixer = new_mixer() }
+  if @mixer is none and window.supports("AudioContext") { @mixer = new_mixer(AudioContext()) }
   @mixer
 }
 
-fn new_mixer() -> Mixer {
-  context = AudioContext()
+fn new_mixer(context: AudioContext) -> Mixer {
   input = GainNode(context, gain: 0.65)
   limiter = DynamicsCompressorNode(context, threshold: -8, knee: 6)
   room = ConvolverNode(context, buffer: echo(context.sample_rate))
@@ -111,6 +114,13 @@ fn drop_waiting() {
   }
 
   @scheduled.clear()
+}
+
+// An echo can't be stopped, so the mixer that holds it is unplugged.
+fn replace_mixer() {
+  output = copy @mixer else return
+  output.volume.disconnect()
+  @mixer = new_mixer(output.context)
 }
 
 fn set_volume(level: F64) {
