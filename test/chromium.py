@@ -46,7 +46,7 @@ def new_disk():
 
 
 @contextlib.contextmanager
-def launch(address, disk):
+def launch(address, disk, *more_flags):
     """At the end of the block, Chromium is killed with no chance to save anything."""
     flags = ["--headless", "--remote-debugging-pipe", "--disable-background-networking"]
     # Chromium drops a page's navigations after 200 in ten seconds, and a script can be that quick.
@@ -57,7 +57,7 @@ def launch(address, disk):
     # Chromium reads its commands from descriptor 3, and answers on 4.
     process = subprocess.Popen(
         ["sh", "-c", 'exec "$@" 3<&0 4>&1 >/dev/null 2>&1', "sh", locate(), *flags]
-        + [f"--user-data-dir={disk}"],
+        + [f"--user-data-dir={disk}", *more_flags],
         stdin=subprocess.PIPE,
         stdout=subprocess.PIPE,
         start_new_session=True,
