@@ -1,5 +1,5 @@
 #!/usr/bin/env -S python3 -B
-"""Measures the contrast of the words on the paper's main buttons, under the pointer."""
+"""Measures the contrast of the words on every button, on every screen and in every state."""
 
 import functools
 import os
@@ -17,7 +17,13 @@ MAIN_BUTTONS = {
     "Turn one", "Add the charm", "Close the clasp and listen", "Give this bracelet", "Keep it",
 }
 
-STATES = {"under the pointer": ["hover"]}
+STATES = {
+    "at rest": [],
+    "under the pointer": ["hover"],
+    "focused": ["focus", "focus-visible"],
+    "pressed by a key": ["focus", "focus-visible", "active"],
+    "pressed by the pointer": ["hover", "focus", "active"],
+}
 
 # Otherwise a headless Chromium says that it has nothing that can hover.
 MOUSE = "--blink-settings=primaryHoverType=2,availableHoverTypes=2"
@@ -65,7 +71,7 @@ def main():
                 assert measured, f"No button was measured on {name}."
                 for words, contrast in measured:
                     seen.add(words)
-                    if words in MAIN_BUTTONS and contrast < LEAST_CONTRAST:
+                    if contrast < LEAST_CONTRAST:
                         faults.append(f"{name}, {state}: {words} has {contrast:.2f}.")
     assert not faults, "\n" + "\n".join(faults)
     assert MAIN_BUTTONS <= seen, seen

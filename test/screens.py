@@ -11,6 +11,15 @@ FULLEST = fullest_game()
 # This is as wide as a name can be in the Latin alphabet.
 WIDE_NAME = "W" * 24
 
+# This cancels the page's timers, so that it stays on one note.
+STOP_THE_CLOCK = """() => {
+  for (let timer = setTimeout(() => {}); timer > 0; timer--) clearTimeout(timer);
+}"""
+
+FULL_DEVICE = """IDBObjectStore.prototype.put = () => {
+  throw new DOMException("", "QuotaExceededError");
+};"""
+
 
 def fullest_at(age):
     """Returns the fullest game as it was on the morning of that birthday."""
@@ -67,15 +76,23 @@ def every_screen(browser):
     yield "a birthday", tab
 
     tab = open_game(browser, fullest_at(18))
+    tab.call(CLICK_FIRST, ".charm:nth-of-type(7)")
     yield "the diary at eighteen", tab
     yield from dialog(tab, "Close the clasp and listen", "Keep looking")
 
     tab = open_game(browser, FULLEST)
-    wait_for(tab, ".paper a")
-    yield "a finished game", tab
     tab.click("Play the medley")
     wait_for(tab, ".sounding")
+    tab.call(STOP_THE_CLOCK)
     yield "the medley", tab
+
+    tab = open_game(browser, FULLEST, FULL_DEVICE)
+    tab.wait_for_button("Try again")
+    yield "a finished game that the box couldn't save", tab
+
+    tab = open_game(browser, FULLEST)
+    wait_for(tab, ".paper a")
+    yield "a finished game", tab
     tab.call(CLICK_FIRST, "[href='/#box']")
     wait_for(tab, ".tile")
     yield "the box", tab
