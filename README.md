@@ -8,7 +8,7 @@ It's written in Stet, whose pages are experimental. It has only been tried in Ch
 
     stet run --watch     # serves the page, and needs Node 22.15 or later
     stet test            # runs the tests, a few of which need Chromium
-    stet test --scripts  # also listens to the built page and crashes it, and needs Python 3.10 or later
+    stet test --scripts  # also hears, measures and crashes the built page, and needs Python 3.10 or later
     stet prove           # proves the claims
     stet release         # writes the site to site/dist
 
@@ -120,6 +120,8 @@ These are only tested:
 - The layout on a phone. test/layout.py checks on every screen, at thirteen sizes, that each word and
   control can be scrolled wholly into sight. A kept bracelet or a gift has room for three rows of words,
   and the game for two. On a small phone on its side, a kept bracelet's buttons come after its words.
+- Contrast. test/contrast.py checks on every screen that the words on each button that can be pressed
+  have at least 4.5 to 1, at rest, under the pointer, focused and pressed.
 - Two tabs on one game. If two tabs save within a few hundredths of a second of each other, one change
   may be lost, since a browser has no lock on its storage.
 

@@ -3,7 +3,9 @@
   --foreground: var(--ink);
   --muted-foreground: #74596f;
   --primary: #5d2a62;
+  --primary-hover: #743a7a;
   --primary-foreground: #fff6e6;
+  --secondary: #5d2a6214;
   --accent: #5d2a6214;
   --ring: #5d2a62;
   --rule: #5d2a6226;

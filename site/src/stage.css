@@ -30,6 +30,7 @@
 
 .charm-lit { filter: drop-shadow(0 0 2cqw #ffdf8e) brightness(1.08); scale: 1.1; z-index: 1; }
 .charm-dim { filter: brightness(0.68); }
+.charm-dim :global(text) { fill: #000; }
 
 @media (hover: hover) {
   .charm:enabled:hover { scale: 1.07; }
