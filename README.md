@@ -12,6 +12,11 @@ It's written in Stet, whose pages are experimental. It has only been tried in Ch
     stet prove           # proves the claims
     stet release         # writes the site to site/dist
 
+## A question for the owner
+
+- **Should opening a dialog stop the medley?** Today it plays on behind the help, a question, or the
+  dialog for a name or a link. *Stop* is still there, but can't be pressed until the dialog is closed.
+
 ## How to play
 
 - **Spell.** Tap charms or type, then press *Ring it* or Enter. Backspace takes back a letter, and
@@ -24,9 +29,9 @@ It's written in Stet, whose pages are experimental. It has only been tried in Ch
   question, unless a word has been found since it came or the clasp is closed. The year before is as you
   left it, apart from any letters that were waiting, and its birthday can be taken back in turn. A
   kept bracelet's years and its link show no sign of it.
-- **Offers** depend only on the game's luck, its charms and the words found in earlier years. So a
-  birthday that's had again has the same offers if the finds and choices before it are the same, and
-  otherwise has those of a game that took the new path from the start.
+- **Offers** depend only on the word list, the game's luck, its charms and the words found in earlier
+  years. So a birthday that's had again has the same offers if the finds and choices before it are the
+  same, and otherwise has those of a game that took the new path from the start.
 - **Listen.** At eighteen, find your last words and close the clasp. The medley plays them in the
   order that you found them, and you can tap the charms to join in. Leaving the page stops any sound,
   but switching tabs doesn't.
@@ -118,8 +123,9 @@ These are only tested:
   test/full_box.py does the same to a box of over 100 bracelets, with over 200 finds each.
 - The rules for names, that a gift leaves the record alone, and that the box leaves the game alone.
 - The layout on a phone. test/layout.py checks on every screen, at thirteen sizes, that each word and
-  control can be scrolled wholly into sight. A kept bracelet or a gift has room for three rows of words,
-  and the game for two. On a small phone on its side, a kept bracelet's buttons come after its words.
+  button on the paper can be scrolled wholly into sight. It leaves out the dialogs. A kept bracelet or a
+  gift has room for three rows of words, and the game for two. On a small phone on its side, a kept
+  bracelet's buttons come after its words.
 - Contrast. test/contrast.py checks on every screen that the words on each button that can be pressed
   have at least 4.5 to 1, at rest, under the pointer, focused and pressed.
 - Two tabs on one game. If two tabs save within a few hundredths of a second of each other, one change
