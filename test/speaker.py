@@ -80,11 +80,11 @@ def test_a_tap_drops_the_rest_of_a_tune_and_lets_its_first_note_ring_on(browser)
 def test_the_medley_plays_what_lasted_over_the_harp_without_clipping(browser):
     tab = open_game(browser, "tea" + "q" * 18, found=["tee", "ate", "tea"])
     tab.click("Close the clasp and listen")
+    tab.call("ear.playToEnd")
     words = [(2160, T), (2520, E), (2700, E), (3240, T), (3600, E), (3780, A)]
     harp = [(540 * i, pitch) for i, pitch in enumerate([48, 55, 64, 55, 45, 52, 60, 52])]
     chord = [(4320 + 180 * i, pitch) for i, pitch in enumerate([48, 55, 60, 64, 67, 72, 84])]
     expect_scheduled(tab, sorted(words + harp + chord, key=lambda note: note[0]))
-    tab.call("ear.playToEnd")
     expect_ringing(tab, 3.78, 3.96, [T, E, A])
     assert tab.call("ear.peak", 0, TAPE_END) < 1
 
