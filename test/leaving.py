@@ -12,7 +12,7 @@ from concurrent.futures import ThreadPoolExecutor
 from pathlib import Path
 
 import chromium
-from crash import CLICK_FIRST
+from crash import CLICK_FIRST, FINISH_WRITES
 from full_box import open_latest
 from screens import FULLEST, fullest_at, open_game, wait_for
 
@@ -30,14 +30,14 @@ def shown(tab, selector):
 
 
 def leave_and_come_back(tab, seconds):
-    send = tab.browser.send
-    send("Page.navigate", tab.session, url=tab.browser.address + "icon.svg")
+    # A browser doesn't keep a page that's in the middle of a save.
+    tab.call(FINISH_WRITES)
+    tab.browser.send("Page.navigate", tab.session, url=tab.browser.address + "icon.svg")
+    tab.browser.wait_for(lambda message: message.get("method") == "Page.loadEventFired")
     time.sleep(seconds)
-    history = send("Page.getNavigationHistory", tab.session)
-    before = history["entries"][history["currentIndex"] - 1]
-    send("Page.navigateToHistoryEntry", tab.session, entryId=before["id"])
-    restored = "BackForwardCacheRestore"
-    tab.browser.wait_for(lambda message: message.get("params", {}).get("type") == restored)
+    tab.call("() => void setTimeout(() => history.back())")
+    arrival = tab.browser.wait_for(lambda message: message.get("method") == "Page.frameNavigated")
+    assert arrival["params"]["type"] == "BackForwardCacheRestore", arrival
 
 
 def expect_silence(tab):
@@ -47,7 +47,13 @@ def expect_silence(tab):
 
 
 def finished_game(browser):
-    return open_game(browser, FULLEST, METER)
+    tab = open_game(browser, FULLEST, METER)
+    wait_for(tab, ".paper a")  # It's safe in the box.
+    return tab
+
+
+def game_at_three(browser):
+    return open_game(browser, fullest_at(3), METER)
 
 
 def kept_bracelet_at_ten(browser):
@@ -72,8 +78,8 @@ def test_a_medley_stops_and_can_be_played_again(browser, open_it, seconds_away):
     assert tab.call("() => firstWord") == shown(tab, ".kept:not(.found, .regained) li")[0]
 
 
-def test_any_other_sound_stops_echo_and_all(browser, age, *selectors):
-    tab = open_game(browser, FULLEST if age is None else fullest_at(age), METER)
+def test_any_other_sound_stops_echo_and_all(browser, open_it, *selectors):
+    tab = open_it(browser)
     for selector in selectors:
         tab.call(CLICK_FIRST, selector)
     assert tab.call("meter.peak", 0.1) > 0.01
@@ -90,11 +96,11 @@ CASES = [
 ] + [
     (test_any_other_sound_stops_echo_and_all, *steps)
     for steps in [
-        (3, ".kept li:last-child button"),
-        (3, ".hiding li:last-child button"),
-        (3, ".sticky .primary", ".offer", ".gap", ".paper .primary:enabled"),
-        (None, ".charm"),
-        (None, "[href='/#box']", ".tile", ".found button"),
+        (game_at_three, ".kept li:last-child button"),
+        (game_at_three, ".hiding li:last-child button"),
+        (game_at_three, ".sticky .primary", ".offer", ".gap", ".paper .primary:enabled"),
+        (finished_game, ".charm"),
+        (finished_game, "[href='/#box']", ".tile", ".found button"),
     ]
 ]
 
