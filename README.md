@@ -12,11 +12,6 @@ It's written in Stet, whose pages are experimental. It has only been tried in Ch
     stet prove           # proves the claims
     stet release         # writes the site to site/dist
 
-## A question for the owner
-
-- **Should opening a dialog stop the medley?** Today it plays on behind the help, a question, or the
-  dialog for a name or a link. *Stop* is still there, but can't be pressed until the dialog is closed.
-
 ## How to play
 
 - **Spell.** Tap charms or type, then press *Ring it* or Enter. Backspace takes back a letter, and
@@ -34,7 +29,7 @@ It's written in Stet, whose pages are experimental. It has only been tried in Ch
   same, and otherwise has those of a game that took the new path from the start.
 - **Listen.** At eighteen, find your last words and close the clasp. The medley plays them in the
   order that you found them, and you can tap the charms to join in. Leaving the page stops any sound,
-  but switching tabs doesn't.
+  but switching tabs doesn't. A medley plays on behind a dialog, where *Stop* can't be pressed.
 
 Words have three to nine letters. The list has about 10,000 and was written for this game, so it
 lacks some real words, mostly long ones. A letter can be on several charms, so a later charm can bring
