@@ -141,3 +141,31 @@ test "on a phone, the bracelet, a long warning and the button that adds the char
   expect are_all_inside(tab, ".lost li", sheet)
   expect not tab.bounding_box("Add the charm").overlaps(sheet)
 }
+
+test "the card says which birthday it is" {
+  set_time_limit(120s)
+  (age, birthday) = each(
+    (0, "1st"),
+    (1, "2nd"),
+    (2, "3rd"),
+    (3, "4th"),
+    (10, "11th"),
+    (11, "12th"),
+    (12, "13th"),
+    (17, "18th"),
+  )
+  tab = open_game(game_with("tea" + "q".repeat(age)))
+  tab.click(css("footer .primary"))
+  expect shown(tab, "h2") == "Happy {birthday} birthday"
+}
+
+test "a word is only struck through once it's lost, and then it isn't a button" {
+  tab = open_game(offering("sqz", game_with("tea", "tea eat ate")))
+  tab.click("Turn one")
+  try_charm(tab, 0, 2)
+  expect tab.is_visible("The letter S would come between A and T.")
+  expect shown(tab, ".lost li") == "EAT ATE" and shown(tab, ".paper s") == ""
+  tab.click("Add the charm")
+  expect shown(tab, ".lost li") == "EAT ATE" and shown(tab, ".paper s") == "EAT ATE"
+  expect shown(tab, ".lost button") == "" and shown(tab, ".kept button") == "TEA"
+}

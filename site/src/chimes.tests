@@ -1,7 +1,7 @@
 import json
-import test_tabs { css, open_tab, wait }
+import test_tabs { becomes_true, css, open_tab, wait }
 import ./gift { Gift }
-import ./helpers { finished, game_with, tea_childhood }
+import ./helpers { finished, fullest_childhood, game_with, tea_childhood }
 import ./page_helpers {
   SilentSpeaker, last_pitches, open_game, open_latest, remove_it, shown, spell,
 }
@@ -151,4 +151,28 @@ test "no medley starts in the box, if Back leads there while the clasp's questio
   tab.back()
   if tab.is_visible("Close it") { tab.click("Close it") }
   expect tab.is_visible("Your jewelry box") and Speaker.play.calls.size == 0
+}
+
+test "a medley plays on behind the help, and can be stopped once that's closed" {
+  set_time_limit(120s)
+  fullest = fullest_childhood()
+  words = fullest.kept().map(find => find.word.upper_ascii())
+  expect words.size >= 20
+  tab = open_game(fullest)
+  tab.click("Play the medley")
+  wait(2200ms)
+  expect shown(tab, ".lyric") == words[0]
+
+  hushes = Speaker.hush.calls.size
+  tab.click("Help")
+  for word in words[1..4] { expect becomes_true(3s, () => shown(tab, ".lyric") == word) }
+  expect tab.is_visible("Back to the bracelet")
+  tab.press("escape")
+  expect not tab.is_visible("Back to the bracelet")
+  expect becomes_true(3s, () => shown(tab, ".lyric") == words[4])
+  expect Speaker.hush.calls.size == hushes and Speaker.play.calls.size == 1
+
+  tab.click("Stop")
+  wait(3s)
+  expect Speaker.hush.calls.size == hushes + 1 and shown(tab, ".lyric") == ""
 }

@@ -4,7 +4,8 @@ import ./game { Game }
 import ./gift { Gift }
 import ./helpers { finished, game_with, tea_childhood }
 import ./page_helpers {
-  SilentSpeaker, boxed, have_birthday, open_game, open_latest, saved_game, shown, spell,
+  SilentSpeaker, boxed, give_it, have_birthday, open_game, open_latest, remove_it, saved_game,
+  shown, spell,
 }
 import ./speaker { Speaker }
 
@@ -147,4 +148,23 @@ test "a bracelet whose birthdays were often taken back can be grown again, and i
   open_latest(tab)
   tab.click("Grow it again")
   expect grow_up_finding(tab, false) == offered and boxed(tab).size == 1
+}
+
+test "growing again asks before it replaces a finished game that isn't in the box" {
+  tab = open_game(tea_childhood())
+  open_latest(tab)
+  link = give_it(tab)
+  remove_it(tab)
+  tab.visit(link)
+  tab.click("Grow it again")
+  expect tab.is_visible("Replace your game?")
+  tab.click("Keep my game")
+  tab.click("Back to my game")
+  expect saved_game(tab) == tea_childhood()
+  expect shown(tab, "h2, .kept li, .lost li") == "All grown up TEA EAT EATS ATE EAST"
+
+  tab.visit(link)
+  tab.click("Grow it again")
+  tab.click("Replace it")
+  expect shown(tab, ".charm, h2, .kept li, .lost li") == "T E A Newborn" and boxed(tab).is_empty()
 }

@@ -190,3 +190,45 @@ test "a typed letter carries on from the charm that was tapped" {
   tab.click("N fish")
   expect shown(tab, ".letters") == "TEN"
 }
+
+test "capitals can be typed, and a tenth letter is refused, whether it's typed or tapped" {
+  tab = open_game(game_with("tea"))
+  type_letters(tab, "TEAAAAAAA")
+  expect shown(tab, ".letters") == "TEAAAAAAA" and shown(tab, ".notice") == ""
+  if each(false, true) { tab.click("T sun") } else { tab.press("T") }
+  expect shown(tab, ".letters") == "TEAAAAAAA"
+  expect shown(tab, ".notice") == "No word in the list is longer than this."
+  tab.press("backspace")
+  expect shown(tab, ".letters") == "TEAAAAAA" and shown(tab, ".notice") == ""
+}
+
+test "at eighteen, the middle of the bracelet counts down to the medley" {
+  tab = open_game(game_with("teaqqqqqqqqqqqqqqqqqq", "tea"))
+  expect shown(tab, ".prompt") == "1 word is hiding."
+  spell(tab, "tee")
+  wait(2s)
+  expect shown(tab, ".prompt") == "No words are hiding. Time for your medley!"
+}
+
+test "with no letters waiting, Enter presses the button that was clicked last" {
+  tab = open_game(game_with("tea"))
+  tab.click("Turn the sound off")
+  wait(1s)
+  tab.press("enter")
+  expect tab.is_visible("Turn the sound off")
+  expect Speaker.set_muted.calls.map(call => call.args.is_muted) == [true, false]
+}
+
+test "whether Enter rings with Shift or Ctrl held depends on where the focus is" {
+  (clicked, ringing_keys) = each<(Text?, List<Text>)>(
+    (none, ["enter", "ctrl+enter", "alt+enter", "meta+enter"]),
+    (css("h2"), ["enter", "shift+enter"]),
+    ("Turn the sound off", ["enter", "shift+enter"]),
+  )
+  key = each("enter", "shift+enter", "ctrl+enter", "alt+enter", "meta+enter", "ctrl+shift+enter")
+  tab = open_game(game_with("tea"))
+  type_letters(tab, "tea")
+  if clicked is some(target) { tab.click(target) }
+  tab.press(key)
+  expect shown(tab, ".letters") == if ringing_keys.has(key) { "" } else { "TEA" }
+}
