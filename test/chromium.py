@@ -1,15 +1,12 @@
-"""Serves the built site, and opens it in Chromium, which is driven through its debugging pipe."""
+"""Opens a site in Chromium, which is driven through its debugging pipe."""
 
 import contextlib
-import functools
-import http.server
 import json
 import os
 import shutil
 import signal
 import subprocess
 import tempfile
-import threading
 
 NAMES = ["chromium", "chromium-browser", "chrome-headless-shell", "google-chrome"]
 
@@ -27,18 +24,6 @@ FIND_BUTTON = """async (label) => {
 def locate():
     paths = [os.getenv("CHROME_PATH"), os.getenv("CHROME"), *map(shutil.which, NAMES)]
     return next(filter(None, paths), None)
-
-
-class QuietHandler(http.server.SimpleHTTPRequestHandler):
-    def log_message(self, *_):
-        pass
-
-
-def serve(site):
-    handler = functools.partial(QuietHandler, directory=site)
-    server = http.server.ThreadingHTTPServer(("127.0.0.1", 0), handler)
-    threading.Thread(target=server.serve_forever, daemon=True).start()
-    return f"http://127.0.0.1:{server.server_port}/"
 
 
 def new_disk():
@@ -67,6 +52,12 @@ def launch(address, disk, *more_flags):
     finally:
         os.killpg(process.pid, signal.SIGKILL)
         process.wait()
+
+
+@contextlib.contextmanager
+def launch_on_new_disk(address, *more_flags):
+    with new_disk() as disk, launch(address, disk, *more_flags) as browser:
+        yield browser
 
 
 class Browser:

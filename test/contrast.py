@@ -2,12 +2,10 @@
 """Measures the contrast of the words on every button, on every screen and in every state."""
 
 import functools
-import os
-import signal
-import sys
 from pathlib import Path
 
 import chromium
+import harness
 from screens import every_screen
 
 GAUGE = Path(__file__).with_name("contrast.js").read_text()
@@ -53,16 +51,9 @@ def measure(tab, classes):
     return measured
 
 
-def main():
-    if not chromium.locate():
-        Path(os.environ["SKIP_FILE"]).write_text("Chromium wasn't found.")
-        return
-
-    signal.signal(signal.SIGALRM, lambda *_: sys.exit("This took too long."))
-    signal.alarm(300)
-    address = chromium.serve(os.environ["SITE"])
+def main(address):
     faults, seen = [], set()
-    with chromium.new_disk() as disk, chromium.launch(address, disk, MOUSE) as browser:
+    with chromium.launch_on_new_disk(address, MOUSE) as browser:
         for name, tab in every_screen(browser):
             window = {"width": 1000, "height": 700, "deviceScaleFactor": 1, "mobile": False}
             browser.send("Emulation.setDeviceMetricsOverride", tab.session, **window)
@@ -78,4 +69,4 @@ def main():
 
 
 if __name__ == "__main__":
-    main()
+    harness.run(main)

@@ -2,13 +2,10 @@
 """Kills the browser soon after each kind of move, and checks that the move is still there."""
 
 import json
-import os
-import signal
-import sys
 import time
-from pathlib import Path
 
 import chromium
+import harness
 
 READ_GAME = """() =>
   [...document.querySelectorAll(".charm, .paper")].map((part) => part.textContent).join(" ")"""
@@ -90,16 +87,10 @@ def test_every_move_outlasts_a_crash(address, disk):
         expect_shown(tab, "Your longest medley had 1 word.")
 
 
-def main():
-    if not chromium.locate():
-        Path(os.environ["SKIP_FILE"]).write_text("Chromium wasn't found.")
-        return
-
-    signal.signal(signal.SIGALRM, lambda *_: sys.exit("This took too long."))
-    signal.alarm(300)
+def main(address):
     with chromium.new_disk() as disk:
-        test_every_move_outlasts_a_crash(chromium.serve(os.environ["SITE"]), disk)
+        test_every_move_outlasts_a_crash(address, disk)
 
 
 if __name__ == "__main__":
-    main()
+    harness.run(main)

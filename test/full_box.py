@@ -3,14 +3,12 @@
 
 import base64
 import json
-import os
-import signal
-import sys
 import time
 import zlib
 from pathlib import Path
 
 import chromium
+import harness
 from crash import CLICK_FIRST, FINISH_WRITES
 
 BRACELETS = 102
@@ -104,16 +102,10 @@ def test_a_full_box_outlasts_a_crash(address, disk):
         assert after == ["Renamed"] + names[2:], after
 
 
-def main():
-    if not chromium.locate():
-        Path(os.environ["SKIP_FILE"]).write_text("Chromium wasn't found.")
-        return
-
-    signal.signal(signal.SIGALRM, lambda *_: sys.exit("This took too long."))
-    signal.alarm(300)
+def main(address):
     with chromium.new_disk() as disk:
-        test_a_full_box_outlasts_a_crash(chromium.serve(os.environ["SITE"]), disk)
+        test_a_full_box_outlasts_a_crash(address, disk)
 
 
 if __name__ == "__main__":
-    main()
+    harness.run(main)

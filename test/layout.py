@@ -1,12 +1,8 @@
 #!/usr/bin/env -S python3 -B
 """Checks that every screen's words can be read, and its controls reached, on all sorts of phones."""
 
-import os
-import signal
-import sys
-from pathlib import Path
-
 import chromium
+import harness
 from screens import every_screen
 
 SIDEWAYS = [(568, 270), (640, 304), (740, 304), (667, 331), (640, 360), (667, 375), (640, 400)]
@@ -52,16 +48,9 @@ FIND_FAULTS = """async () => {
 }"""
 
 
-def main():
-    if not chromium.locate():
-        Path(os.environ["SKIP_FILE"]).write_text("Chromium wasn't found.")
-        return
-
-    signal.signal(signal.SIGALRM, lambda *_: sys.exit("This took too long."))
-    signal.alarm(300)
-    address = chromium.serve(os.environ["SITE"])
+def main(address):
     faults = []
-    with chromium.new_disk() as disk, chromium.launch(address, disk) as browser:
+    with chromium.launch_on_new_disk(address) as browser:
         for name, tab in every_screen(browser):
             # Buttons are larger on a touch screen.
             browser.send("Emulation.setTouchEmulationEnabled", tab.session, enabled=True)
@@ -73,4 +62,4 @@ def main():
 
 
 if __name__ == "__main__":
-    main()
+    harness.run(main)

@@ -12,6 +12,7 @@ from concurrent.futures import ThreadPoolExecutor
 from pathlib import Path
 
 import chromium
+import harness
 from crash import CLICK_FIRST, FINISH_WRITES
 from full_box import open_latest
 from screens import FULLEST, fullest_at, open_game, wait_for
@@ -105,8 +106,9 @@ CASES = [
 ]
 
 
-def run(address, test, *arguments):
-    with chromium.new_disk() as disk, chromium.launch(address, disk) as browser:
+def run_case(address, test, *arguments):
+    with chromium.launch_on_new_disk(address) as browser:
+        # The harness's alarm only reaches the main thread, so each case has a deadline of its own.
         deadline = threading.Timer(240, os.killpg, [browser.process.pid, signal.SIGKILL])
         deadline.start()
         try:
@@ -115,14 +117,9 @@ def run(address, test, *arguments):
             deadline.cancel()
 
 
-def main():
-    if not chromium.locate():
-        Path(os.environ["SKIP_FILE"]).write_text("Chromium wasn't found.")
-        return
-
-    address = chromium.serve(os.environ["SITE"])
+def main(address):
     with ThreadPoolExecutor(4) as pool:
-        runs = [(case, pool.submit(run, address, *case)) for case in CASES]
+        runs = [(case, pool.submit(run_case, address, *case)) for case in CASES]
     faults = [
         f"{' '.join(getattr(part, '__name__', str(part)) for part in case)}: {it.exception()!r}"
         for case, it in runs
@@ -132,4 +129,4 @@ def main():
 
 
 if __name__ == "__main__":
-    main()
+    harness.run(main)

@@ -2,12 +2,10 @@
 """Listens to the built page. The page tests can't, since they only see as far as the Speaker port."""
 
 import json
-import os
-import signal
-import sys
 from pathlib import Path
 
 import chromium
+import harness
 
 EAR = Path(__file__).with_name("ear.js").read_text()
 TAPE_END = 10
@@ -136,15 +134,8 @@ def test_a_medley_that_the_browser_has_held_up_doesnt_outlast_its_stop_button(br
     expect_silence(tab, 4.5, TAPE_END)
 
 
-def main():
-    if not chromium.locate():
-        Path(os.environ["SKIP_FILE"]).write_text("Chromium wasn't found.")
-        return
-
-    signal.signal(signal.SIGALRM, lambda *_: sys.exit("This took too long."))
-    signal.alarm(300)
-    address = chromium.serve(os.environ["SITE"])
-    with chromium.new_disk() as disk, chromium.launch(address, disk) as browser:
+def main(address):
+    with chromium.launch_on_new_disk(address) as browser:
         for name, test in globals().items():
             if name.startswith("test_"):
                 print(name, flush=True)
@@ -152,4 +143,4 @@ def main():
 
 
 if __name__ == "__main__":
-    main()
+    harness.run(main)
