@@ -10,14 +10,31 @@ import tempfile
 
 NAMES = ["chromium", "chromium-browser", "chrome-headless-shell", "google-chrome"]
 
-FIND_BUTTON = """async (label) => {
+# Waits for an element that matches the selector, and that has the label if there is one.
+FIND = """async (selector, label) => {
   for (let tries = 0; tries < 1500; tries++) {
-    const button = [...document.querySelectorAll("button:enabled")]
-      .find((button) => (button.ariaLabel ?? button.textContent) === label);
-    if (button) return button;
+    const found = [...document.querySelectorAll(selector)]
+      .find((it) => label === null || (it.ariaLabel ?? it.textContent) === label);
+    if (found) return found;
     await new Promise((resolve) => setTimeout(resolve, 20));
   }
-  throw new Error(`There's no button called ${label}.`);
+  throw new Error(`The page has no ${label ?? selector}.`);
+}"""
+
+CLICK = f"async (selector, label) => (await ({FIND})(selector, label)).click()"
+
+READ_TEXTS = "(selector) => [...document.querySelectorAll(selector)].map((it) => it.textContent)"
+
+# A read waits for the writes before it, so a slow disk doesn't fail the test.
+FINISH_WRITES = """async () => {
+  for (const { name } of await indexedDB.databases()) {
+    const opening = indexedDB.open(name);
+    await new Promise((resolve) => (opening.onsuccess = resolve));
+    for (const store of opening.result.objectStoreNames) {
+      const counting = opening.result.transaction(store).objectStore(store).count();
+      await new Promise((resolve) => (counting.onsuccess = resolve));
+    }
+  }
 }"""
 
 
@@ -125,9 +142,22 @@ class Tab:
         assert "exceptionDetails" not in reply, reply
         return reply["result"].get("value")
 
+    def wait_for(self, selector, label=None):
+        self.call(FIND, selector, label)
+
     def wait_for_button(self, label):
-        self.call(FIND_BUTTON, label)
+        self.wait_for("button:enabled", label)
 
     def click(self, *labels):
         for label in labels:
-            self.call(f"async (label) => (await ({FIND_BUTTON})(label)).click()", label)
+            self.call(CLICK, "button:enabled", label)
+
+    def click_first(self, *selectors):
+        for selector in selectors:
+            self.call(CLICK, selector, None)
+
+    def texts(self, selector):
+        return self.call(READ_TEXTS, selector)
+
+    def finish_writes(self):
+        self.call(FINISH_WRITES)

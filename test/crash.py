@@ -1,36 +1,21 @@
 #!/usr/bin/env -S python3 -B
 """Kills the browser soon after each kind of move, and checks that the move is still there."""
 
-import json
 import time
 
 import chromium
 import harness
+from games import strung, unfinished_game
+from steps import open_game
 
-READ_GAME = """() =>
-  [...document.querySelectorAll(".charm, .paper")].map((part) => part.textContent).join(" ")"""
 
-CLICK_FIRST = """async (selector) => {
-  while (!document.querySelector(selector)) await new Promise((resolve) => setTimeout(resolve, 20));
-  document.querySelector(selector).click();
-}"""
-
-# A read waits for the writes before it, so a slow disk doesn't fail the test.
-FINISH_WRITES = """async () => {
-  for (const { name } of await indexedDB.databases()) {
-    const opening = indexedDB.open(name);
-    await new Promise((resolve) => (opening.onsuccess = resolve));
-    for (const store of opening.result.objectStoreNames) {
-      const counting = opening.result.transaction(store).objectStore(store).count();
-      await new Promise((resolve) => (counting.onsuccess = resolve));
-    }
-  }
-}"""
+def read_game(tab):
+    return " ".join(tab.texts(".charm, .paper"))
 
 
 def expect_shown(tab, text):
     deadline = time.monotonic() + 20
-    while text not in (shown := tab.call(READ_GAME)):
+    while text not in (shown := read_game(tab)):
         assert time.monotonic() < deadline, f"{text!r} isn't in {shown!r}."
         time.sleep(0.05)
 
@@ -40,8 +25,7 @@ def find_a_word(tab):
 
 
 def have_a_birthday(tab):
-    for selector in (".sticky .primary", ".offer", ".gap"):
-        tab.call(CLICK_FIRST, selector)
+    tab.click_first(".sticky .primary", ".offer", ".gap")
     tab.click("Add the charm")
 
 
@@ -58,31 +42,30 @@ def start_over(tab):
 
 
 def test_every_move_outlasts_a_crash(address, disk):
-    charms = [{"serial": i, "letter": letter} for i, letter in enumerate(b"tea" + b"q" * 17)]
+    charms = strung("tea" + "q" * 17)
     charms.insert(0, charms.pop())  # So the first gap doesn't part TEA.
-    game = json.dumps({"seed": 1, "bracelet": {"charms": charms}, "offers": list(b"qxz")})
-    prelude = f"localStorage.game ??= {json.dumps(game)};"
+    game = unfinished_game(charms, offers="qxz")
     shown = ""
     moves = (find_a_word, have_a_birthday, take_it_back, have_a_birthday, close_the_clasp, start_over)
     for move in moves:
         with chromium.launch(address, disk) as browser:
-            tab = chromium.Tab(browser, None, prelude)
+            tab = open_game(browser, game, is_on_disk=True)
             expect_shown(tab, shown)
             print(move.__name__, flush=True)
             move(tab)
             time.sleep(2)
-            tab.call(FINISH_WRITES)
-            shown = tab.call(READ_GAME)
+            tab.finish_writes()
+            shown = read_game(tab)
 
     # The record only shows at the end of a game that falls short of it.
     with chromium.launch(address, disk) as browser:
-        # Without the prelude, the stand-in is a random new game, which may look like the saved one.
-        tab = chromium.Tab(browser, None, prelude)
+        # Without `game`, the stand-in is a random new game, which may look like the saved one.
+        tab = open_game(browser, game, is_on_disk=True)
         expect_shown(tab, shown)
         for _ in range(18):
             have_a_birthday(tab)
         tab.click("Close the clasp and listen")
-        if "Stuck?" in tab.call(READ_GAME):
+        if "Stuck?" in read_game(tab):
             tab.click("Close it")
         expect_shown(tab, "Your longest medley had 1 word.")
 

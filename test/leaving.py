@@ -13,26 +13,19 @@ from pathlib import Path
 
 import chromium
 import harness
-from crash import CLICK_FIRST, FINISH_WRITES
-from full_box import open_latest
-from screens import FULLEST, fullest_at, open_game, wait_for
+from games import fullest_at, fullest_game
+from steps import open_game, open_latest
 
 METER = Path(__file__).with_name("meter.js").read_text()
-
-READ_TEXTS = "(selector) => [...document.querySelectorAll(selector)].map((it) => it.textContent)"
 
 NOTE_FIRST_WORD = """() => void new MutationObserver(() => {
   window.firstWord ??= document.querySelector(".lyric")?.textContent;
 }).observe(document.body, { childList: true, subtree: true })"""
 
 
-def shown(tab, selector):
-    return tab.call(READ_TEXTS, selector)
-
-
 def leave_and_come_back(tab, seconds):
     # A browser doesn't keep a page that's in the middle of a save.
-    tab.call(FINISH_WRITES)
+    tab.finish_writes()
     tab.browser.send("Page.navigate", tab.session, url=tab.browser.address + "icon.svg")
     tab.browser.wait_for(lambda message: message.get("method") == "Page.loadEventFired")
     time.sleep(seconds)
@@ -44,24 +37,24 @@ def leave_and_come_back(tab, seconds):
 def expect_silence(tab):
     peak = tab.call("meter.peak", 2)
     assert peak == 0, f"The sound reaches {peak}."
-    assert shown(tab, ".charm-lit, .lyric, .rung, .sounding") == []
+    assert tab.texts(".charm-lit, .lyric, .rung, .sounding") == []
 
 
 def finished_game(browser):
-    tab = open_game(browser, FULLEST, METER)
-    wait_for(tab, ".paper a")  # It's safe in the box.
+    tab = open_game(browser, fullest_game(), METER, is_still=True)
+    tab.wait_for(".paper a")  # It's safe in the box.
     return tab
 
 
 def game_at_three(browser):
-    return open_game(browser, fullest_at(3), METER)
+    return open_game(browser, fullest_at(3), METER, is_still=True)
 
 
 def kept_bracelet_at_ten(browser):
     tab = finished_game(browser)
     open_latest(tab)
     tab.click(*["A year earlier"] * 8)
-    assert shown(tab, "output") == ["Age 10"]
+    assert tab.texts("output") == ["Age 10"]
     return tab
 
 
@@ -75,14 +68,13 @@ def test_a_medley_stops_and_can_be_played_again(browser, open_it, seconds_away):
     tab.call(NOTE_FIRST_WORD)
     tab.click("Play the medley")
     assert tab.call("meter.peak", 1) > 0.01
-    wait_for(tab, ".lyric")
-    assert tab.call("() => firstWord") == shown(tab, ".kept:not(.found, .regained) li")[0]
+    tab.wait_for(".lyric")
+    assert tab.call("() => firstWord") == tab.texts(".kept:not(.found, .regained) li")[0]
 
 
 def test_any_other_sound_stops_echo_and_all(browser, open_it, *selectors):
     tab = open_it(browser)
-    for selector in selectors:
-        tab.call(CLICK_FIRST, selector)
+    tab.click_first(*selectors)
     assert tab.call("meter.peak", 0.1) > 0.01
     leave_and_come_back(tab, 0.5)
     expect_silence(tab)

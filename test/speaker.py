@@ -1,11 +1,12 @@
 #!/usr/bin/env -S python3 -B
 """Listens to the built page. The page tests can't, since they only see as far as the Speaker port."""
 
-import json
 from pathlib import Path
 
 import chromium
 import harness
+from games import game_with
+from steps import open_game
 
 EAR = Path(__file__).with_name("ear.js").read_text()
 TAPE_END = 10
@@ -15,16 +16,8 @@ T, E, A = 72, 76, 79
 KNOCK = 50
 
 
-def open_game(browser, letters="tea", found=("ate",)):
-    charms = [{"serial": i, "letter": ord(letter)} for i, letter in enumerate(letters)]
-    game = {
-        "seed": 1,
-        "bracelet": {"charms": charms},
-        "finds": [{"word": word, "age": 0} for word in found],
-        "offers": None if len(letters) == 21 else list(b"xyz"),
-    }
-    save = f"localStorage.game ??= {json.dumps(json.dumps(game))};"
-    return chromium.Tab(browser, browser.new_profile(), EAR + save)
+def listen_to(browser, letters="tea", found=("ate",)):
+    return open_game(browser, game_with(letters, found), EAR)
 
 
 def expect_scheduled(tab, notes):
@@ -45,7 +38,7 @@ def expect_silence(tab, start, end):
 
 
 def test_a_tap_rings_its_charm_and_a_refusal_knocks(browser):
-    tab = open_game(browser, "teaq")
+    tab = listen_to(browser, "teaq")
     tab.click("T sun")
     tab.call("ear.playUntil", 2)
     tab.click("A star")
@@ -53,7 +46,7 @@ def test_a_tap_rings_its_charm_and_a_refusal_knocks(browser):
 
 
 def test_a_tune_is_heard_on_its_beats_and_then_dies_away(browser):
-    tab = open_game(browser)
+    tab = listen_to(browser)
     tab.click("T sun")
     tab.call("ear.playUntil", 4)
     tab.click("ATE")
@@ -67,7 +60,7 @@ def test_a_tune_is_heard_on_its_beats_and_then_dies_away(browser):
 
 
 def test_a_tap_drops_the_rest_of_a_tune_and_lets_its_first_note_ring_on(browser):
-    tab = open_game(browser)
+    tab = listen_to(browser)
     tab.click("ATE")
     tab.call("ear.playUntil", 0.2)
     tab.click("E heart")
@@ -76,7 +69,7 @@ def test_a_tap_drops_the_rest_of_a_tune_and_lets_its_first_note_ring_on(browser)
 
 
 def test_the_medley_plays_what_lasted_over_the_harp_without_clipping(browser):
-    tab = open_game(browser, "tea" + "q" * 18, found=["tee", "ate", "tea"])
+    tab = listen_to(browser, "tea" + "q" * 18, found=["tee", "ate", "tea"])
     tab.click("Close the clasp and listen")
     tab.call("ear.playToEnd")
     words = [(2160, T), (2520, E), (2700, E), (3240, T), (3600, E), (3780, A)]
@@ -89,7 +82,7 @@ def test_the_medley_plays_what_lasted_over_the_harp_without_clipping(browser):
 
 def test_a_muted_page_is_silent_even_after_a_reload_until_the_sound_is_turned_on(browser):
     for reloads in (False, True):
-        tab = open_game(browser)
+        tab = listen_to(browser)
         tab.click("Turn the sound off")
         if reloads:
             tab.load()
@@ -105,7 +98,7 @@ def test_a_muted_page_is_silent_even_after_a_reload_until_the_sound_is_turned_on
 
 def test_muting_in_either_tab_silences_a_tune_and_its_echo_at_once(browser):
     for is_same_tab in (True, False):
-        tab = open_game(browser)
+        tab = listen_to(browser)
         muter = tab if is_same_tab else chromium.Tab(browser, tab.profile, EAR)
         tab.click("ATE")
         tab.call("ear.playUntil", 0.4)
@@ -117,7 +110,7 @@ def test_muting_in_either_tab_silences_a_tune_and_its_echo_at_once(browser):
 
 
 def test_a_tap_wakes_sound_that_the_browser_has_suspended(browser):
-    tab = open_game(browser)
+    tab = listen_to(browser)
     tab.click("T sun")
     tab.call("ear.putToSleep")
     tab.click("E heart")
@@ -125,7 +118,7 @@ def test_a_tap_wakes_sound_that_the_browser_has_suspended(browser):
 
 
 def test_a_medley_that_the_browser_has_held_up_doesnt_outlast_its_stop_button(browser):
-    tab = open_game(browser, "tea" + "q" * 18, found=["tee", "tea"])
+    tab = listen_to(browser, "tea" + "q" * 18, found=["tee", "tea"])
     tab.click("Close the clasp and listen")
     tab.wait_for_button("Stop")
     tab.call("ear.playUntil", 1)
