@@ -1,9 +1,8 @@
 import test_tabs { BrowserTab, css, open_blank_tab, open_tab, wait }
-import ./gift { Gift }
 import ./helpers { fullest_childhood, tea_childhood }
 import ./page_helpers {
-  SilentSpeaker, are_all_inside, begin_again, screen_of, close_the_clasp, last_notes, open_game,
-  open_latest, shown,
+  SilentSpeaker, are_all_inside, begin_again, finish_game, gift_link, last_notes, open_game,
+  open_latest, screen_of, shown,
 }
 import ./speaker { Speaker }
 
@@ -19,7 +18,7 @@ fn words_played() -> Text {
 
 test "a kept bracelet is silent until it's asked, and then has the notes that its clasp closed on" {
   tab = open_tab("/")
-  close_the_clasp(tab, tea_childhood())
+  finish_game(tab, tea_childhood())
   at_the_clasp = last_notes()
   tab.reload()
   other = open_tab("/")
@@ -91,7 +90,7 @@ test "on a small phone on its side, every word can be scrolled to, three rows at
   tab.add_touch_screen()
   tab.set_reduced_motion(true)
   tab.resize(width, height)
-  tab.visit("/#" + gift.wrap(Gift { name: "", game: fullest_childhood() }))
+  tab.visit(gift_link(fullest_childhood()))
   if each(false, true) {
     tab.click("Keep it")
     tab.click(css(".tile"))

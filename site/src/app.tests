@@ -1,7 +1,9 @@
 import json
 import test_tabs { css, open_tab }
 import ./helpers { game_with }
-import ./page_helpers { are_all_inside, open_game, screen_of, shown, spell, type_letters }
+import ./page_helpers {
+  are_all_inside, begin_again, open_game, screen_of, shown, spell, store_game, type_letters,
+}
 
 // These tests use the real speaker, so any that make a sound run in Chromium.
 with test_tabs
@@ -29,7 +31,7 @@ test "a half-spelled word is dropped if another tab changes the bracelet" {
   set_time_limit(120s)
   tab = open_game(game_with("stare"))
   type_letters(tab, "re")
-  tab.store(:unsent, "game", json.encode(game_with("top")))
+  store_game(tab, game_with("top"))
   expect shown(tab, ".charm") == "T O P" and shown(tab, ".letters") == ""
 }
 
@@ -54,8 +56,7 @@ test "a save with an impossible find gives way to a new bracelet, and is set asi
   expect tab.stored(:unsent, "game") == damaged
 
   // It stays where it is until the player saves something over it.
-  tab.click("Start over")
-  tab.click("Begin again")
+  begin_again(tab)
   expect tab.stored(:unsent, "game.unread") == damaged
 }
 

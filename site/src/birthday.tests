@@ -1,7 +1,8 @@
 import test_tabs { BrowserTab, css, open_tab }
 import ./helpers { game_with, offering }
 import ./page_helpers {
-  SilentSpeaker, are_all_inside, open_game, screen_of, shown, spell, try_charm, type_letters,
+  SilentSpeaker, are_all_inside, begin_birthday, have_birthday, open_game, screen_of, shown, spell,
+  try_charm, type_letters,
 }
 import ./speaker { Speaker }
 
@@ -87,9 +88,7 @@ test "a birthday that's finished in another tab ends here too" {
   tab = open_birthday()
   try_charm(tab, 0, 2)
   other = open_tab("/")
-  other.click("Turn one")
-  try_charm(other, 1, 0)
-  other.click("Add the charm")
+  have_birthday(other, 1, 0)
   expect shown(tab, "h2") == "One" and shown(tab, ".charm") == "T Q E A"
 }
 
@@ -116,7 +115,7 @@ test "while a charm is being tried, each marker stays between its own two neighb
 test "the card speaks of a later charm exactly when another birthday follows" {
   set_time_limit(120s)
   tab = open_game(offering("qxz", game_with("q".repeat(each(3..=20)))))
-  tab.click(css("footer .primary"))
+  begin_birthday(tab)
   try_charm(tab, 0, 0)
   advice = shown(tab, ".hiding p")
   tab.click("Add the charm")
@@ -133,7 +132,7 @@ test "on a phone, the bracelet, a long warning and the button that adds the char
   for word in played.hidden() { expect played.ring(word) == :fresh }
   tab = open_game(offering("zxj", played))
   tab.resize(390, 760)
-  tab.click(css("footer .primary"))
+  begin_birthday(tab)
   try_charm(tab, 0, 1)
   expect tab.count(css(".lost li")) >= 10
   expect are_all_inside(tab, ".stage, .sheet, footer button", screen_of(390.0, 760.0))
@@ -155,7 +154,7 @@ test "the card says which birthday it is" {
     (17, "18th"),
   )
   tab = open_game(game_with("tea" + "q".repeat(age)))
-  tab.click(css("footer .primary"))
+  begin_birthday(tab)
   expect shown(tab, "h2") == "Happy {birthday} birthday"
 }
 

@@ -2,7 +2,9 @@ import json
 import test_tabs { BrowserTab, css, open_tab, wait }
 import ./heirlooms { fingerprint }
 import ./helpers { game_with, tea_childhood }
-import ./page_helpers { SilentSpeaker, begin_again, boxed, close_the_clasp, open_game, shown }
+import ./page_helpers {
+  SilentSpeaker, begin_again, boxed, finish_game, open_game, shown, store_game,
+}
 import ./speaker { Speaker }
 
 with test_tabs, Speaker = SilentSpeaker {}
@@ -10,7 +12,7 @@ with test_tabs, Speaker = SilentSpeaker {}
 test "closing the clasp keeps the bracelet once, through a reload, a second tab and a new game" {
   tab = open_tab("/")
   watching = open_tab("/#box")
-  close_the_clasp(tab, tea_childhood())
+  finish_game(tab, tea_childhood())
   tab.reload()
   other = open_tab("/")
   tab.click("Begin a new bracelet")
@@ -40,7 +42,7 @@ test "a game that's abandoned adds nothing, even at eighteen" {
 test "the latest arrival is listed first, whichever tab kept it" {
   tabs = [open_tab("/"), open_tab("/")]
   for i, start in ["top", "ban", "set"] {
-    close_the_clasp(tabs[i % 2], game_with(start + "q".repeat(18)))
+    finish_game(tabs[i % 2], game_with(start + "q".repeat(18)))
   }
 
   tabs[0].reload()
@@ -57,7 +59,7 @@ test "a damaged bracelet is reported, and a fourth is kept without erasing any o
   set_time_limit(120s)
   tab = open_tab("/")
   seeds: List<u32> = [1, 2, 3]
-  for seed in seeds { close_the_clasp(tab, tea_childhood(seed: seed)) }
+  for seed in seeds { finish_game(tab, tea_childhood(seed: seed)) }
   good = saved_entry(tab, 3)
   damaged =
     each(good.first_bytes(99), "\{}", good.replace("east", "eest"), good.replace("finds", "fonds"))
@@ -73,14 +75,14 @@ test "a damaged bracelet is reported, and a fourth is kept without erasing any o
     tab.back()
   }
 
-  close_the_clasp(tab, tea_childhood(seed: 4))
+  finish_game(tab, tea_childhood(seed: 4))
   tab.reload()
   expect boxed(tab).size == 3 and seeds.map(seed => saved_entry(tab, seed)) == before
 }
 
 test "a bracelet that can't be saved is reported, and is saved once there's room" {
   tab = open_game(tea_childhood())
-  tab.store(:unsent, "game", json.encode(game_with("q".repeat(21))))
+  store_game(tab, game_with("q".repeat(21)))
   tab.set_storage_full(true)
   tab.click("Close the clasp and listen")
   expect tab.has_text(css(".trouble"), "jewelry box couldn’t be saved")
@@ -98,7 +100,7 @@ test "a bracelet that can't be saved is reported, and is saved once there's room
 
 test "opening the box stops a tune, and Back returns to the game" {
   tab = open_tab("/")
-  close_the_clasp(tab, tea_childhood())
+  finish_game(tab, tea_childhood())
   tab.click("Open the jewelry box")
   tab.back()
   wait(2500ms)

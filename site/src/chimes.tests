@@ -1,10 +1,9 @@
-import json
-import test_tabs { becomes_true, css, open_tab, wait }
-import ./gift { Gift }
-import ./helpers { finished, fullest_childhood, game_with, tea_childhood }
+import test_tabs { becomes_true, css, wait }
+import ./helpers { finished, fullest_childhood, game_with, tea_at_eighteen, tea_childhood }
 import ./page_helpers {
-  SilentSpeaker, last_pitches, open_game, open_latest, remove_it, shown, spell,
+  SilentSpeaker, gift_link, last_pitches, open_game, open_latest, shown, spell, store_game,
 }
+import ./speaker { Speaker }
 
 with test_tabs, Speaker = SilentSpeaker {}
 
@@ -67,7 +66,7 @@ test "every charm, word and blank answers a press that's held through a whole tu
   set_time_limit(120s)
   (saved, pressed) = each(
     (game_with("tea", "ate eat tat tea"), ["EAT", "Hint for a word of 3 letters"]),
-    (finished(game_with("teaqqqqqqqqqqqqqqqqqq", "tea tee")), ["TEE", "Play the medley"]),
+    (finished(tea_at_eighteen("tea tee")), ["TEE", "Play the medley"]),
   )
   tab = open_game(saved)
   tab.set_reduced_motion(true)
@@ -113,11 +112,11 @@ test "however a word is tapped or typed, new or known, its tune repeats the chim
 
 test "wherever a medley plays and whatever happens next, it goes on exactly while Stop is offered" {
   set_time_limit(120s)
-  link = "/#" + gift.wrap(Gift { name: "", game: tea_childhood(seed: 2) })
+  link = gift_link(tea_childhood(seed: 2))
   place = each("/", "the box", link)
   tab = open_game(tea_childhood())
   for happening in 0..8 {
-    tab.store(:unsent, "game", json.encode(tea_childhood()))
+    store_game(tab, tea_childhood())
     if place == "the box" { open_latest(tab) } else { tab.visit(place) }
     tab.click("Play the medley")
     wait(2200ms)
@@ -127,7 +126,7 @@ test "wherever a medley plays and whatever happens next, it goes on exactly whil
       1 => tab.click("EATS")
       2 => tab.hide()
       3 => tab.click("Turn the sound off")
-      4 => tab.store(:unsent, "game", json.encode(game_with("tea")))
+      4 => store_game(tab, game_with("tea"))
       5 => tab.click("Open the jewelry box")
       6 => tab.click("Stop")
       else => wait(10s)
@@ -143,7 +142,7 @@ test "wherever a medley plays and whatever happens next, it goes on exactly whil
 }
 
 test "no medley starts in the box, if Back leads there while the clasp's question is open" {
-  tab = open_game(game_with("teaqqqqqqqqqqqqqqqqqq", "tea"))
+  tab = open_game(tea_at_eighteen("tea"))
   for target in ["Open the jewelry box", "Back to my game", "Close the clasp and listen"] {
     tab.click(target)
   }

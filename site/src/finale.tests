@@ -1,6 +1,8 @@
 import test_tabs { BrowserTab, css, wait }
-import ./helpers { game_with }
-import ./page_helpers { SilentSpeaker, last_pitches, open_game, shown, spell }
+import ./helpers { game_with, tea_at_eighteen }
+import ./page_helpers {
+  SilentSpeaker, begin_again, close_the_clasp, have_birthday, last_pitches, open_game, shown, spell,
+}
 import ./speaker { Speaker }
 
 with test_tabs, Speaker = SilentSpeaker {}
@@ -9,13 +11,9 @@ with test_tabs, Speaker = SilentSpeaker {}
 fn open_medley() -> BrowserTab {
   tab = open_game(game_with("teaqfoxqdogqcatqqqqq", "tea fox cat"))
   expect not tab.is_visible("Close the clasp and listen")
-  tab.click("Turn eighteen")
-  tab.click(css(".offer:first-child"))
-  tab.click(css("[data-gap='4']"))
-  tab.click("Add the charm")
+  have_birthday(tab, 0, 4)
   spell(tab, "dog")
-  tab.click("Close the clasp and listen")
-  tab.click("Close it")
+  close_the_clasp(tab)
   tab
 }
 
@@ -61,16 +59,14 @@ test "no word can be added once the clasp is closed" {
 
 test "a new bracelet starts from nothing, and stops the medley" {
   tab = open_medley()
-  tab.click("Begin a new bracelet")
-  tab.click("Begin again")
+  begin_again(tab, button: "Begin a new bracelet")
   wait(2500ms)
   expect tab.count(css(".charm")) == 3 and shown(tab, ".kept li, .lost li, .charm-lit") == ""
 }
 
 test "a childhood with no words still has an ending" {
   tab = open_game(game_with("abcdefghijklmnopqrstu"))
-  tab.click("Close the clasp and listen")
-  tab.click("Close it")
+  close_the_clasp(tab)
   expect tab.is_visible("You found 0 words, and kept 0.") and last_pitches().is_empty()
 }
 
@@ -78,14 +74,13 @@ test "the longest medley is remembered from one bracelet to the next" {
   tab = open_medley()
   expect tab.is_visible("That’s your longest medley yet.")
   tab.close()
-  next = open_game(game_with("teaqqqqqqqqqqqqqqqqqq", "tea"))
-  next.click("Close the clasp and listen")
-  next.click("Close it")
+  next = open_game(tea_at_eighteen("tea"))
+  close_the_clasp(next)
   expect next.is_visible("Your longest medley had 3 words.")
 }
 
 test "the clasp asks first only while words are still hiding" {
-  tab = open_game(game_with("teaqqqqqqqqqqqqqqqqqq", "tea"))
+  tab = open_game(tea_at_eighteen("tea"))
   tab.click("Close the clasp and listen")
   expect tab.is_visible("You’d leave 1 word still hiding.")
   tab.click("Keep looking")

@@ -1,11 +1,10 @@
 import test_tabs { css, open_tab }
 import ./game { Game }
-import ./gift { Gift }
 import ./heirlooms { fingerprint }
 import ./helpers { finished_with, fullest_childhood, game_with, tea_childhood }
 import ./page_helpers {
-  SilentSpeaker, boxed, close_the_clasp, give_it, last_notes, open_game, open_latest, remove_it,
-  rename_to, shown,
+  SilentSpeaker, boxed, finish_game, gift_link, give_it, last_notes, open_game, open_latest,
+  remove_it, rename_to, shown,
 }
 import ./speaker { Speaker }
 
@@ -47,9 +46,9 @@ fn medley_of(words: Int) -> Game {
 
 test "a gift doesn't count toward the record, and is only kept once, under any name" {
   set_time_limit(120s)
-  link = "/#" + gift.wrap(Gift { name: "For you", game: medley_of(78) })
+  link = gift_link(medley_of(78), name: "For you")
   tab = open_tab("/")
-  close_the_clasp(tab, medley_of(40))
+  finish_game(tab, medley_of(40))
   tab.visit(link)
   tab.click("Keep it")
   expect tab.texts(css(".tile p")) == ["A medley of 78 words", "A medley of 40 words"]
@@ -82,7 +81,7 @@ test "a player's own link doesn't make their bracelet a gift, and still opens on
 
 test "a bad link is refused with a message, and the game and the box stay as they were" {
   set_time_limit(120s)
-  good = "/#" + gift.wrap(Gift { name: "For you", game: tea_childhood(seed: 2) })
+  good = gift_link(tea_childhood(seed: 2), name: "For you")
 
   // These two have the right checksums. gift.tests shows how they're made.
   twenty_charms = "/#gift=hN8wKrXBxensQECBqTi0ArQWObUAGHEBGHECGHEDGHEEGHEFGHEGGHEHGHEIGHEJGHEKGHELGHEMGHENGHEOGHEPGHEQGHERGHESGHETGHEBccba8c0a"
@@ -110,7 +109,7 @@ test "a link brings back a damaged bracelet, and leaves the damaged copy alone" 
 }
 
 test "two tabs that have one gift open keep it once between them" {
-  link = "/#" + gift.wrap(Gift { name: "For you", game: tea_childhood() })
+  link = gift_link(tea_childhood(), name: "For you")
   tabs = [open_tab(link), open_tab(link)]
   for tab in tabs { tab.click("Keep it") }
   expect tabs[1].is_visible("You have this one already, as “For you”.")
@@ -120,6 +119,6 @@ test "two tabs that have one gift open keep it once between them" {
 test "random clicks and reloads that begin at a gift never break the page" {
   set_time_limit(240s)
   tab = open_game(tea_childhood())
-  tab.visit("/#" + gift.wrap(Gift { name: "For you", game: tea_childhood(seed: 2) }))
+  tab.visit(gift_link(tea_childhood(seed: 2), name: "For you"))
   tab.run_random_steps(100)
 }

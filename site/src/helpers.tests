@@ -17,6 +17,9 @@ pub fn game_with(letters: Str, found: Str = "") -> Game {
   played
 }
 
+// Returns an unfinished game at eighteen, on T, E, A and eighteen Qs. It spells only TEA and TEE.
+pub fn tea_at_eighteen(found: Str = "") -> Game { game_with("tea" + "q".repeat(18), found) }
+
 // Only a saved game can be given offers of the test's own choosing.
 pub fn offering(letters: Str, saved: Game) -> Game {
   drawn = json.encode(saved.offers)

@@ -1,6 +1,6 @@
 import test_tabs { css }
 import ./helpers { game_with }
-import ./page_helpers { SilentSpeaker, open_game, shown, type_letters }
+import ./page_helpers { SilentSpeaker, begin_again, open_game, shown, type_letters }
 import ./speaker { Speaker }
 
 with test_tabs, Speaker = SilentSpeaker {}
@@ -20,8 +20,7 @@ test "starting over asks first" {
   tab.click("Start over")
   tab.click("Keep this one")
   expect shown(tab, ".kept li") == "STAR"
-  tab.click("Start over")
-  tab.click("Begin again")
+  begin_again(tab)
   expect shown(tab, ".kept li") == "" and tab.count(css(".charm")) == 3
 }
 
@@ -31,8 +30,7 @@ test "starting over ends a birthday, even if the same three letters come up agai
   loop {
     letters = shown(tab, ".charm")
     tab.click("Turn one")
-    tab.click("Start over")
-    tab.click("Begin again")
+    begin_again(tab)
     expect shown(tab, "h2") == "Newborn"
     if shown(tab, ".charm") == letters { break }
   }

@@ -1,9 +1,8 @@
 import test_tabs { css, open_tab }
-import ./gift { Gift }
 import ./helpers { game_with, tea_childhood }
 import ./page_helpers {
-  SilentSpeaker, begin_again, boxed, close_the_clasp, open_game, open_latest, remove_it, rename_to,
-  shown, spell, type_letters,
+  SilentSpeaker, begin_again, boxed, finish_game, gift_link, open_game, open_latest, remove_it,
+  rename_to, shown, spell, try_charm, type_letters,
 }
 import ./speaker { Speaker }
 
@@ -11,7 +10,7 @@ with test_tabs, Speaker = SilentSpeaker {}
 
 test "a name is trimmed, may repeat, outlasts a reload, and leaves the order alone" {
   tab = open_game(tea_childhood())
-  close_the_clasp(tab, game_with("q".repeat(21)))
+  finish_game(tab, game_with("q".repeat(21)))
   for place in 1..=2 {
     tab.click("Open the jewelry box")
     tab.click(css("li:nth-child({place}) > .tile"))
@@ -37,7 +36,7 @@ test "a name that's too long is refused, and a blank one brings back the default
 
 test "a bracelet is only removed after a yes, stays gone, and leaves the record alone" {
   tab = open_tab("/")
-  close_the_clasp(tab, tea_childhood())
+  finish_game(tab, tea_childhood())
   open_latest(tab)
   tab.click("Remove")
   tab.click("Leave it in")
@@ -57,7 +56,7 @@ test "a removed bracelet goes back in if its game is played again" {
   tab = open_game(tea_childhood())
   open_latest(tab)
   remove_it(tab)
-  close_the_clasp(tab, tea_childhood())
+  finish_game(tab, tea_childhood())
   expect boxed(tab) == ["The TEA bracelet"]
 }
 
@@ -72,14 +71,13 @@ test "a bracelet that another tab removes is closed here, so renaming can't brin
 
 test "nothing that's done in the box changes the game, its hints, its letters or its birthday" {
   set_time_limit(120s)
-  open_tab("/#" + gift.wrap(Gift { name: "", game: tea_childhood() })).click("Keep it")
+  open_tab(gift_link(tea_childhood())).click("Keep it")
   tab = open_game(game_with("stare", "star"))
   tab.click(css(".hiding li:first-child button"))
   type_letters(tab, "res")
   if each(false, true) {
-    for target in ["Turn three", css(".offer:first-child"), css("[data-gap='0']")] {
-      tab.click(target)
-    }
+    tab.click("Turn three")
+    try_charm(tab, 0, 0)
   }
 
   (screen_before, saved_before) = (tab.screen(), tab.stored(:unsent, "game"))

@@ -1,12 +1,19 @@
 import json
 import test_tabs { BoundingBox, BrowserTab, css, open_tab }
 import ./game { Game }
+import ./gift { Gift }
 import ./music { Note }
+import ./names { Name }
 import ./speaker { Speaker }
+
+// The page takes this as another tab's save. A tab that's frozen wouldn't hear of it.
+pub fn store_game(tab: BrowserTab, saved: Game, is_heard: Bool = true) {
+  tab.store(:unsent, "game", json.encode(saved), is_heard: is_heard)
+}
 
 pub fn open_game(saved: Game, browser: Str = "tab") -> BrowserTab {
   tab = open_tab("/", browser: browser)
-  tab.store(:unsent, "game", json.encode(saved))
+  store_game(tab, saved)
   tab.reload()
   tab
 }
@@ -24,37 +31,59 @@ pub fn spell(tab: BrowserTab, word: Str) {
   tab.press("enter")
 }
 
+// Returns the three charms that are offered.
+pub fn begin_birthday(tab: BrowserTab) -> ignorable Text {
+  tab.click(css("footer .primary"))
+  shown(tab, ".offer text")
+}
+
 pub fn try_charm(tab: BrowserTab, offer: Int, gap: Int) {
   tab.click(css(".offer:nth-child({offer + 1})"))
   tab.click(css("[data-gap='{gap}']"))
 }
 
 // Returns the three charms that were offered.
-pub fn have_birthday(tab: BrowserTab, offer: Int, gap: Int) -> Text {
-  tab.click(css("footer .primary"))
-  offered = shown(tab, ".offer text")
+pub fn have_birthday(tab: BrowserTab, offer: Int, gap: Int) -> ignorable Text {
+  offered = begin_birthday(tab)
   try_charm(tab, offer, gap)
   tab.click("Add the charm")
   offered
 }
 
+// Returns the three charms that the next birthday offers, and puts it off.
+pub fn peek_at_offers(tab: BrowserTab) -> Text {
+  offered = begin_birthday(tab)
+  tab.click("Not yet")
+  offered
+}
+
+pub const take_back_button = "Take back this birthday"
+
+pub fn take_back_birthday(tab: BrowserTab) { tab.click(take_back_button) }
+
 // Returns the text of everything that matches, with spaces between.
 pub fn shown(tab: BrowserTab, selector: Str) -> Text { tab.texts(css(selector)).join(" ") }
 
+// This expects to be asked, so a word must still be hiding.
+pub fn close_the_clasp(tab: BrowserTab) {
+  tab.click("Close the clasp and listen")
+  tab.click("Close it")
+}
+
 // Puts a game of eighteen years on the stage with its clasp open, and closes it.
-pub fn close_the_clasp(tab: BrowserTab, grown: Game) {
+pub fn finish_game(tab: BrowserTab, played: Game) {
   tab.store(
     :unsent,
     "game",
-    json.encode(grown).replace(`"is_finished":true`, `"is_finished":false`),
+    json.encode(played).replace(`"is_finished":true`, `"is_finished":false`),
   )
   tab.visit("/")
   tab.click("Close the clasp and listen")
   if tab.is_visible(css("dialog")) { tab.click("Close it") }
 }
 
-pub fn begin_again(tab: BrowserTab) {
-  tab.click("Start over")
+pub fn begin_again(tab: BrowserTab, button: Str = "Start over") {
+  tab.click(button)
   tab.click("Begin again")
 }
 
@@ -75,7 +104,11 @@ pub fn rename_to(tab: BrowserTab, name: Str) {
   tab.press("enter")
 }
 
-// Returns the link without its site.
+// These two return a link without its site.
+pub fn gift_link(given: Game, name: Name = "") -> Text {
+  "/#" + gift.wrap(Gift { name, game: given })
+}
+
 pub fn give_it(tab: BrowserTab) -> Text {
   tab.click("Give this bracelet")
   link = tab.value("Link")

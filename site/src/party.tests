@@ -1,16 +1,14 @@
-import json
 import test_tabs { BrowserTab, css, open_tab }
 import ./game { Game }
-import ./helpers { game_with, offering, strung }
+import ./helpers { game_with, offering, strung, tea_at_eighteen }
 import ./page_helpers {
-  SilentSpeaker, are_all_inside, give_it, have_birthday, open_game, open_latest, saved_game,
-  screen_of, shown, spell, try_charm, type_letters,
+  SilentSpeaker, are_all_inside, begin_birthday, close_the_clasp, give_it, have_birthday, open_game,
+  open_latest, peek_at_offers, saved_game, screen_of, shown, spell, store_game, take_back_birthday,
+  take_back_button, try_charm, type_letters,
 }
 import ./speaker { Speaker }
 
 with test_tabs, Speaker = SilentSpeaker {}
-
-const undo = "Take back this birthday"
 
 // This seed's first birthday offers S, L and M.
 fn open_tea() -> BrowserTab {
@@ -22,32 +20,31 @@ fn open_tea() -> BrowserTab {
 test "taking back the first birthday brings back its lost words, and names the charm" {
   tab = open_tea()
   diary = shown(tab, ".paper")
-  _ = have_birthday(tab, 0, 2)
+  have_birthday(tab, 0, 2)
   expect shown(tab, ".charm") == "T E A S" and shown(tab, ".lost li") == "EAT ATE"
   expect tab.count(css(".burning")) == 1 and tab.count(css(".confetti")) == 1
 
-  tab.click(undo)
+  take_back_birthday(tab)
   expect shown(tab, ".charm") == "T E A" and tab.count(css(".burning, .confetti")) == 0
   expect shown(tab, ".kept li") == "ATE EAT TEA" and shown(tab, ".lost li") == ""
   expect shown(tab, ".notice") == "The letter S came off."
-  expect shown(tab, ".paper") == diary and not tab.is_visible(undo)
+  expect shown(tab, ".paper") == diary and not tab.is_visible(take_back_button)
 }
 
 test "a birthday that's had again has the same offers, and only it is kept or given" {
   set_time_limit(240s)
   tab = open_tea()
   expect have_birthday(tab, 0, 2) == "S L M"
-  tab.click(undo)
+  take_back_birthday(tab)
   tab.click("Turn one")
   try_charm(tab, 0, 0)
   expect shown(tab, ".offer text") == "S L M" and shown(tab, ".lost li") == "TEA ATE"
   tab.click("Add the charm")
   expect shown(tab, ".charm") == "T S E A"
 
-  for _ in 1..18 { _ = have_birthday(tab, 0, 0) }
-  tab.click("Close the clasp and listen")
-  tab.click("Close it")
-  expect not tab.is_visible(undo)
+  for _ in 1..18 { have_birthday(tab, 0, 0) }
+  close_the_clasp(tab)
+  expect not tab.is_visible(take_back_button)
   open_latest(tab)
   for one in [tab, open_tab(give_it(tab), browser: "friend")] {
     one.type("Age", "1")
@@ -58,15 +55,15 @@ test "a birthday that's had again has the same offers, and only it is kept or gi
 
 test "taking back clears the letters, and loses again what the birthday brought back" {
   tab = open_tea()
-  _ = have_birthday(tab, 0, 2)
+  have_birthday(tab, 0, 2)
   spell(tab, "east")
-  tab.store(:unsent, "game", json.encode(offering("tlr", saved_game(tab))))
-  _ = have_birthday(tab, 0, 2)
+  store_game(tab, offering("tlr", saved_game(tab)))
+  have_birthday(tab, 0, 2)
   expect shown(tab, ".charm") == "T E A T S" and shown(tab, ".lost li") == "ATE EAST"
   for charm in ["E heart", "A star"] { tab.click(charm) }
   expect shown(tab, ".letters") == "EA"
 
-  tab.click(undo)
+  take_back_birthday(tab)
   expect shown(tab, ".letters") == "" and shown(tab, ".charm") == "T E A S"
   expect shown(tab, ".kept li") == "EAST TEA" and shown(tab, ".lost li") == "EAT ATE"
   expect shown(tab, ".notice") == "The letter T came off."
@@ -77,17 +74,9 @@ test "three birthdays can be taken back in turn, and had again" {
   tab = open_tab("/")
   first_charms = shown(tab, ".charm")
   offered = List.filled_by(3, age => have_birthday(tab, age, 2 - age))
-  for _ in 0..3 { tab.click(undo) }
+  for _ in 0..3 { take_back_birthday(tab) }
   expect shown(tab, ".charm") == first_charms
   expect List.filled_by(3, age => have_birthday(tab, age, 2 - age)) == offered
-}
-
-// Returns the three charms that the next birthday offers, and puts it off.
-fn peek(tab: BrowserTab) -> Text {
-  tab.click(css("footer .primary"))
-  offered = shown(tab, ".offer text")
-  tab.click("Not yet")
-  offered
 }
 
 // This seed's first birthday offers S, A and I.
@@ -96,29 +85,29 @@ fn open_lot() -> BrowserTab { open_game(Game.starting_with(strung("lot"), 3)) }
 test "a birthday's offers follow the gap that was chosen, and not one that was taken back" {
   set_time_limit(120s)
   tab = open_lot()
-  _ = have_birthday(tab, 0, 2)
+  have_birthday(tab, 0, 2)
   expect shown(tab, ".charm") == "L O T S" and have_birthday(tab, 1, 0) == "P R E"
-  for _ in 0..2 { tab.click(undo) }
-  _ = have_birthday(tab, 0, 0)
-  expect shown(tab, ".charm") == "L S O T" and peek(tab) == "L A P"
+  for _ in 0..2 { take_back_birthday(tab) }
+  have_birthday(tab, 0, 0)
+  expect shown(tab, ".charm") == "L S O T" and peek_at_offers(tab) == "L A P"
   tab.reload()
-  expect peek(tab) == "L A P"
-  tab.click(undo)
-  _ = have_birthday(tab, 0, 2)
-  expect peek(tab) == "P R E"
+  expect peek_at_offers(tab) == "L A P"
+  take_back_birthday(tab)
+  have_birthday(tab, 0, 2)
+  expect peek_at_offers(tab) == "P R E"
 }
 
 test "a birthday keeps its offers until a word is found in an earlier year" {
   set_time_limit(120s)
   tab = open_lot()
-  _ = have_birthday(tab, 2, 0)
+  have_birthday(tab, 2, 0)
   expect shown(tab, ".charm") == "L I O T" and have_birthday(tab, 0, 0) == "L N P"
-  for _ in 0..2 { tab.click(undo) }
-  _ = have_birthday(tab, 2, 0)
-  expect peek(tab) == "L N P"
-  tab.click(undo)
+  for _ in 0..2 { take_back_birthday(tab) }
+  have_birthday(tab, 2, 0)
+  expect peek_at_offers(tab) == "L N P"
+  take_back_birthday(tab)
   for word in "loll loot lot lotto toll too tool toot tot".words() { spell(tab, word) }
-  expect have_birthday(tab, 2, 0) == "S A I" and peek(tab) == "N P A"
+  expect have_birthday(tab, 2, 0) == "S A I" and peek_at_offers(tab) == "N P A"
 }
 
 // An earlier release wrote these. It had offered this game an R that its path doesn't deal.
@@ -132,10 +121,9 @@ test "a game that had strayed opens as it was, and can be played to the end" {
   tab.store(:unsent, "game", strayed_save)
   tab.reload()
   expect shown(tab, ".charm") == "L R S O T" and shown(tab, ".kept li, .lost li") == "TOSS LOT"
-  expect peek(tab) == "H A E"
-  for age in 2..18 { _ = have_birthday(tab, 0, age) }
-  tab.click("Close the clasp and listen")
-  tab.click("Close it")
+  expect peek_at_offers(tab) == "H A E"
+  for age in 2..18 { have_birthday(tab, 0, age) }
+  close_the_clasp(tab)
   expect tab.is_visible("You found 2 words, and kept 0.")
 }
 
@@ -161,19 +149,18 @@ test "taking back the last birthday is saved, and shows in another tab" {
   offered = have_birthday(tab, 1, 4)
   other = open_tab("/")
   tab.reload()
-  tab.click(undo)
+  take_back_birthday(tab)
   expect shown(tab, ".charm") == charms and shown(other, ".charm") == charms
   tab.reload()
   expect shown(tab, ".charm") == charms and tab.count(css(".charm")) == 20
-  tab.click("Turn eighteen")
-  expect shown(tab, ".offer text") == offered
+  expect begin_birthday(tab) == offered
 }
 
 test "taking back stops the birthday song" {
   tab = open_tea()
-  _ = have_birthday(tab, 0, 2)
+  have_birthday(tab, 0, 2)
   (plays, hushes) = (Speaker.play.calls.size, Speaker.hush.calls.size)
-  tab.click(undo)
+  take_back_birthday(tab)
   expect Speaker.play.calls.size == plays and Speaker.hush.calls.size == hushes + 1
 }
 
@@ -181,7 +168,7 @@ test "a birthday stays once a word has been found since, and the page says why" 
   tab = open_game(game_with("teas", each("east", "tea")))
   saved = tab.stored(:unsent, "game")
   type_letters(tab, "se")
-  tab.click(undo)
+  take_back_birthday(tab)
   expect shown(tab, ".notice") == "You’ve found a word since this birthday, so it has to stay."
   expect shown(tab, ".charm") == "T E A S" and tab.stored(:unsent, "game") == saved
 }
@@ -191,16 +178,16 @@ test "a choice that another tab overtook doesn't come back when its birthday is 
   tab.click("Turn one")
   try_charm(tab, 1, 0)
   other = open_tab("/")
-  _ = have_birthday(other, 0, 2)
-  [tab, other][each(0, 1)].click(undo)
+  have_birthday(other, 0, 2)
+  take_back_birthday([tab, other][each(0, 1)])
   expect shown(tab, "h2") == "Newborn" and shown(tab, ".charm") == "T E A"
 }
 
 test "the clasp isn't closed once another tab has taken the last birthday back" {
   set_time_limit(120s)
-  tab = open_game(game_with("teaqqqqqqqqqqqqqqqqqq"))
+  tab = open_game(tea_at_eighteen())
   tab.click("Close the clasp and listen")
-  open_tab("/").click(undo)
+  take_back_birthday(open_tab("/"))
   tab.click("Close it")
   expect shown(tab, "h2") == "Seventeen"
   expect shown(tab, ".notice") == "Another tab changed the game. Look, and try again."
@@ -212,10 +199,10 @@ test "on a phone, both of the diary's buttons are in sight and apart" {
   tab = open_game(game_with("starestqqqqqqqqqqer"))
   tab.set_reduced_motion(true)
   tab.resize(width, height)
-  _ = have_birthday(tab, 0, 1)
+  have_birthday(tab, 0, 1)
   expect are_all_inside(tab, ".year button, footer button", screen_of(F64(width), F64(height)))
-  expect not tab.bounding_box(undo).overlaps(tab.bounding_box(css("footer")))
+  expect not tab.bounding_box(take_back_button).overlaps(tab.bounding_box(css("footer")))
   expect tab.is_visible("Turn eighteen") and not tab.overflows_horizontally(css("html"))
-  tab.click(undo)
+  take_back_birthday(tab)
   expect shown(tab, "h2") == "Sixteen"
 }

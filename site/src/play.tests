@@ -1,8 +1,12 @@
 import json
 import test_tabs { css, open_blank_tab, open_tab }
 import ./dictionary
-import ./helpers { game_with, strung }
-import ./page_helpers { SilentSpeaker, last_pitches, open_game, shown, spell, type_letters }
+import ./game { Game }
+import ./helpers { game_with, strung, tea_at_eighteen }
+import ./page_helpers {
+  SilentSpeaker, begin_again, begin_birthday, close_the_clasp, have_birthday, last_notes,
+  last_pitches, open_game, shown, spell, store_game, try_charm, type_letters,
+}
 import ./speaker { Speaker }
 
 with test_tabs, Speaker = SilentSpeaker {}
@@ -18,9 +22,8 @@ test "through a whole childhood, every warning comes true and the medley plays w
 
     before = tab.texts(css(".kept li"))
 
-    tab.click(css("footer .primary"))
-    tab.click(css(".offer:nth-child({age % 3 + 1})"))
-    tab.click(css("[data-gap='{age * 7 % (age + 3)}']"))
+    begin_birthday(tab)
+    try_charm(tab, age % 3, age * 7 % (age + 3))
     warned = tab.texts(css(".lost li"))
     tab.click("Add the charm")
 
@@ -29,13 +32,11 @@ test "through a whole childhood, every warning comes true and the medley plays w
   }
 
   left = tab.texts(css(".kept li")).reversed()
-  tab.click("Close the clasp and listen")
-  tab.click("Close it")
+  close_the_clasp(tab)
   expect tab.count(css(".charm")) == 21 and tab.texts(css(".kept li")) == left
   expect left.size > 0 and last_pitches().size == left.join("").size
 
-  notes = (Speaker.play.calls.last() else panic("nothing was played")).args.notes
-  letters = notes.filter_map(note => note.cue).map(cue => cue.word[cue.index])
+  letters = last_notes().filter_map(note => note.cue).map(cue => cue.word[cue.index])
   expect letters == left.join("").lower_ascii().bytes
 }
 
@@ -50,21 +51,19 @@ test "two tabs that spell in turn keep each other's words, and each word once" {
 }
 
 test "a word that's waiting to be rung isn't added once another tab has closed the clasp" {
-  tab = open_game(game_with("teaqqqqqqqqqqqqqqqqqq", "tea"))
+  tab = open_game(tea_at_eighteen("tea"))
   other = open_tab("/")
   type_letters(tab, "tee")
-  other.click("Close the clasp and listen")
-  other.click("Close it")
+  close_the_clasp(other)
   tab.press("enter")
   expect tab.is_visible("You found 1 word, and kept 1.") and shown(other, ".kept li") == "TEA"
 }
 
 test "closing the clasp leaves alone a bracelet that another tab has begun meanwhile" {
-  tab = open_game(game_with("teaqqqqqqqqqqqqqqqqqq", "tea"))
+  tab = open_game(tea_at_eighteen("tea"))
   other = open_tab("/")
   tab.click("Close the clasp and listen")
-  other.click("Start over")
-  other.click("Begin again")
+  begin_again(other)
   tab.click("Close it")
   expect shown(tab, "h2") == "Newborn" and Speaker.play.calls.is_empty()
 }
@@ -77,7 +76,7 @@ test "random clicks and reloads never break the page" {
 test "a hint doesn't carry over to a game that another tab has begun" {
   tab = open_game(game_with("tea", "ate eat tat tea"))
   tab.click("Hint for a word of 3 letters")
-  tab.store(:unsent, "game", json.encode(Game.starting_with(strung("tea"), 2)))
+  store_game(tab, Game.starting_with(strung("tea"), 2))
   expect shown(tab, ".hiding li") == "••• ••• ••• ••• •••"
 }
 
@@ -92,14 +91,14 @@ test "whatever a tab was doing, it shows another tab's new game just as a fresh 
   )
   for target in clicks { tab.click(target) }
 
-  tab.store(:unsent, "game", json.encode(Game.starting_with(strung(each("tea", "set")), 2)))
+  store_game(tab, Game.starting_with(strung(each("tea", "set")), 2))
   expect tab.screen() == open_tab("/").screen()
 }
 
 test "a word that another tab finds leaves this tab's birthday and hints, and joins its warning" {
   tab = open_game(game_with("tea", "ate eat tat"))
   for target in [css(".hiding li:last-child button"), "Turn one"] { tab.click(target) }
-  for target in [".offer:first-child", "[data-gap='1']"] { tab.click(css(target)) }
+  try_charm(tab, 0, 1)
   spell(open_tab("/"), "tea")
   expect shown(tab, ".lost li") == "EAT TEA"
   tab.click("Not yet")
@@ -108,15 +107,14 @@ test "a word that another tab finds leaves this tab's birthday and hints, and jo
 
 test "a game and a record that an earlier release saved are carried on, and don't come back" {
   tab = open_blank_tab()
-  tab.store(:local, "game", json.encode(game_with("teaqqqqqqqqqqqqqqqqqq", "tea")))
+  tab.store(:local, "game", json.encode(tea_at_eighteen("tea")))
   tab.store(:local, "longest-medley", "7")
   tab.visit("/")
   spell(tab, "tee")
   tab.click("Close the clasp and listen")
   tab.reload()
   expect shown(tab, ".kept li") == "TEA TEE" and tab.is_visible("Your longest medley had 7 words.")
-  tab.click("Begin a new bracelet")
-  tab.click("Begin again")
+  begin_again(tab, button: "Begin a new bracelet")
   tab.reload()
   expect shown(tab, "h2") == "Newborn"
 }
@@ -125,9 +123,7 @@ test "play goes on while storage is full, and is all saved once there's room" {
   tab = open_game(game_with("stare"))
   tab.set_storage_full(true)
   spell(tab, "star")
-  tab.click("Turn three")
-  for target in [".offer:first-child", "[data-gap='4']"] { tab.click(css(target)) }
-  tab.click("Add the charm")
+  have_birthday(tab, 0, 4)
   expect tab.is_visible("Your changes couldn't be saved on this device.")
   tab.set_storage_full(false)
   spell(tab, "rats")
@@ -147,7 +143,6 @@ test "any save that can't be read is reported, and is left alone until the playe
   tab.click("Ring it")
   expect tab.count(css(".unreadable")) == 1 and tab.stored(area, "game") == bad
 
-  tab.click("Start over")
-  tab.click("Begin again")
+  begin_again(tab)
   expect tab.count(css(".unreadable")) == 0
 }

@@ -1,11 +1,10 @@
 import json
 import test_tabs { BrowserTab, css, open_tab }
 import ./game { Game }
-import ./gift { Gift }
-import ./helpers { finished, game_with, tea_childhood }
+import ./helpers { finished, game_with, tea_at_eighteen, tea_childhood }
 import ./page_helpers {
-  SilentSpeaker, boxed, give_it, have_birthday, open_game, open_latest, remove_it, saved_game,
-  shown, spell,
+  SilentSpeaker, boxed, close_the_clasp, gift_link, give_it, have_birthday, open_game, open_latest,
+  remove_it, saved_game, shown, spell, store_game, take_back_birthday,
 }
 import ./speaker { Speaker }
 
@@ -14,7 +13,7 @@ with test_tabs, Speaker = SilentSpeaker {}
 test "a yes to starting over doesn't erase a game that another tab has begun since the question" {
   tab = open_game(game_with("tea"))
   tab.click("Start over")
-  tab.store(:unsent, "game", json.encode(game_with("stare", "star")))
+  store_game(tab, game_with("stare", "star"))
   tab.click("Begin again")
   expect shown(tab, ".kept li") == "STAR"
 }
@@ -22,24 +21,23 @@ test "a yes to starting over doesn't erase a game that another tab has begun sin
 // A tab that's frozen doesn't hear of another's save.
 test "a step that can't be undone is only taken on the game that it was asked about" {
   set_time_limit(240s)
-  grown = "teaqqqqqqqqqqqqqqqqqq"
   (asked_about, first_clicks, last_click) = each<(Game, List<Text>, Text)>(
-    (game_with(grown), ["Close the clasp and listen"], "Close it"),
-    (game_with(grown, "tea tee"), [], "Close the clasp and listen"),
+    (tea_at_eighteen(), ["Close the clasp and listen"], "Close it"),
+    (tea_at_eighteen("tea tee"), [], "Close the clasp and listen"),
     (game_with("tea"), ["Start over"], "Begin again"),
-    (finished(game_with(grown)), ["Begin a new bracelet"], "Begin again"),
+    (finished(tea_at_eighteen()), ["Begin a new bracelet"], "Begin again"),
     (
       game_with("tea"),
       ["Turn one", css(".offer:first-child"), css("[data-gap='0']")],
       "Add the charm",
     ),
   )
-  newer = each(game_with("tea", "tee"), game_with(grown, "tee"), finished(game_with(grown, "tee")))
+  newer = each(game_with("tea", "tee"), tea_at_eighteen("tee"), finished(tea_at_eighteen("tee")))
   tab = open_game(asked_about)
   for target in first_clicks { tab.click(target) }
 
   is_heard = tab.is_visible(css("dialog")) and each(false, true)
-  tab.store(:unsent, "game", json.encode(newer), is_heard: is_heard)
+  store_game(tab, newer, is_heard: is_heard)
   played = Speaker.play.calls.size
   tab.click(last_click)
   expect tab.stored(:unsent, "game") == json.encode(newer)
@@ -52,11 +50,7 @@ test "growing a bracelet or a gift again asks before it replaces an unfinished g
   tab = open_game(game_with("teaqqqqq", "tea"))
   tab.click("Hint for a word of 3 letters")
   at_five = tab.stored(:unsent, "game")
-  if each(false, true) {
-    tab.visit("/#" + gift.wrap(Gift { name: "", game: tea_childhood(seed: 2) }))
-  } else {
-    open_latest(tab)
-  }
+  if each(false, true) { tab.visit(gift_link(tea_childhood(seed: 2))) } else { open_latest(tab) }
 
   tab.click("Grow it again")
   tab.click("Keep my game")
@@ -83,10 +77,10 @@ test "a tab drops its hints and its birthday when another grows the same start a
 test "growing again doesn't replace a game that this tab hasn't heard of" {
   tab = open_game(tea_childhood())
   open_latest(tab)
-  newer = json.encode(game_with("stare", "star"))
-  tab.store(:unsent, "game", newer, is_heard: false)
+  newer = game_with("stare", "star")
+  store_game(tab, newer, is_heard: false)
   tab.click("Grow it again")
-  expect tab.stored(:unsent, "game") == newer
+  expect tab.stored(:unsent, "game") == json.encode(newer)
   expect tab.is_visible("Another tab changed the game. Look, and try again.")
 }
 
@@ -95,16 +89,11 @@ fn grow_up(tab: BrowserTab, last_word: Str) -> List<Text> {
   var offered = List<Text>()
   spell(tab, "tea")
   for age in 0..18 {
-    tab.click(css("footer .primary"))
-    offered.push(shown(tab, ".offer text"))
-    tab.click(css(".offer:nth-child({age % 3 + 1})"))
-    tab.click(css("[data-gap='{1 + age * 7 % (age + 2)}']"))
-    tab.click("Add the charm")
+    offered.push(have_birthday(tab, age % 3, 1 + age * 7 % (age + 2)))
   }
 
   spell(tab, last_word)
-  tab.click("Close the clasp and listen")
-  tab.click("Close it")
+  close_the_clasp(tab)
   offered
 }
 
@@ -126,8 +115,8 @@ fn grow_up_finding(tab: BrowserTab, wanders: Bool) -> List<Text> {
   for age in 0..18 {
     if age % 3 == 0 {
       detour = if wanders { 2 + age % 2 } else { 0 }
-      for _ in 0..detour { _ = have_birthday(tab, 2, 0) }
-      for _ in 0..detour { tab.click("Take back this birthday") }
+      for _ in 0..detour { have_birthday(tab, 2, 0) }
+      for _ in 0..detour { take_back_birthday(tab) }
       for i, word in saved_game(tab).hidden() {
         if i < 2 { spell(tab, word) }
       }
@@ -136,8 +125,7 @@ fn grow_up_finding(tab: BrowserTab, wanders: Bool) -> List<Text> {
     offered.push(have_birthday(tab, age % 2, 1 + age * 7 % (age + 2)))
   }
 
-  tab.click("Close the clasp and listen")
-  tab.click("Close it")
+  close_the_clasp(tab)
   offered
 }
 

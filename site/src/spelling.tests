@@ -1,6 +1,6 @@
 import json
 import test_tabs { BrowserTab, css, open_tab, wait }
-import ./helpers { game_with }
+import ./helpers { game_with, tea_at_eighteen }
 import ./page_helpers { SilentSpeaker, open_game, shown, spell, type_letters }
 import ./speaker { Speaker }
 
@@ -203,7 +203,7 @@ test "capitals can be typed, and a tenth letter is refused, whether it's typed o
 }
 
 test "at eighteen, the middle of the bracelet counts down to the medley" {
-  tab = open_game(game_with("teaqqqqqqqqqqqqqqqqqq", "tea"))
+  tab = open_game(tea_at_eighteen("tea"))
   expect shown(tab, ".prompt") == "1 word is hiding."
   spell(tab, "tee")
   wait(2s)
