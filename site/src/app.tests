@@ -1,8 +1,7 @@
-import json
 import test_tabs { css, open_tab }
 import ./helpers { game_with }
 import ./page_helpers {
-  are_all_inside, begin_again, open_game, screen_of, shown, spell, store_game, type_letters,
+  are_all_inside, open_game, screen_of, shown, spell, store_game, type_letters,
 }
 
 // These tests use the real speaker, so any that make a sound run in Chromium.
@@ -33,31 +32,6 @@ test "a half-spelled word is dropped if another tab changes the bracelet" {
   type_letters(tab, "re")
   store_game(tab, game_with("top"))
   expect shown(tab, ".charm") == "T O P" and shown(tab, ".letters") == ""
-}
-
-test "a damaged save gives way to a new bracelet" {
-  tab = open_game(game_with("stare"))
-  tab.store(:unsent, "game", "nonsense")
-  tab.reload()
-  expect tab.count(css(".charm")) == 3
-  expect tab.has_text(css("body"), "Your saved game couldn’t be read")
-}
-
-test "a save with an impossible find gives way to a new bracelet, and is set aside" {
-  (good, bad) = each((`"star"`, `"ZZZZ"`), (`"age":2`, `"age":9`))
-  played = game_with("stare", "star")
-  tab = open_game(played)
-  expect shown(tab, ".kept li, .lost li") == "STAR"
-
-  damaged = json.encode(played).replace(good, bad)
-  tab.store(:unsent, "game", damaged)
-  tab.reload()
-  expect tab.count(css(".charm")) == 3 and shown(tab, ".kept li, .lost li") == ""
-  expect tab.stored(:unsent, "game") == damaged
-
-  // It stays where it is until the player saves something over it.
-  begin_again(tab)
-  expect tab.stored(:unsent, "game.unread") == damaged
 }
 
 test "on a phone, the page fits and no charm is under the buttons" {

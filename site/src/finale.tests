@@ -78,13 +78,3 @@ test "the longest medley is remembered from one bracelet to the next" {
   close_the_clasp(next)
   expect next.is_visible("Your longest medley had 3 words.")
 }
-
-test "the clasp asks first only while words are still hiding" {
-  tab = open_game(tea_at_eighteen("tea"))
-  tab.click("Close the clasp and listen")
-  expect tab.is_visible("You’d leave 1 word still hiding.")
-  tab.click("Keep looking")
-  spell(tab, "tee")
-  tab.click("Close the clasp and listen")
-  expect shown(tab, ".tally") == "2 words"
-}

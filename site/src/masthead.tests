@@ -1,4 +1,4 @@
-import test_tabs { css }
+import test_tabs
 import ./helpers { game_with }
 import ./page_helpers { SilentSpeaker, begin_again, open_game, shown, type_letters }
 import ./speaker { Speaker }
@@ -13,15 +13,6 @@ test "reading the help leaves a half-spelled word alone" {
   tab.press("a")
   tab.press("escape")
   expect not tab.is_visible("Back to the bracelet") and shown(tab, ".letters") == "TE"
-}
-
-test "starting over asks first" {
-  tab = open_game(game_with("stare", "star"))
-  tab.click("Start over")
-  tab.click("Keep this one")
-  expect shown(tab, ".kept li") == "STAR"
-  begin_again(tab)
-  expect shown(tab, ".kept li") == "" and tab.count(css(".charm")) == 3
 }
 
 test "starting over ends a birthday, even if the same three letters come up again" {

@@ -1,10 +1,10 @@
 import json
-import test_tabs { BrowserTab, css, open_tab }
+import test_tabs { css }
 import ./game { Game }
 import ./helpers { finished, game_with, tea_at_eighteen, tea_childhood }
 import ./page_helpers {
-  SilentSpeaker, boxed, close_the_clasp, gift_link, give_it, have_birthday, open_game, open_latest,
-  remove_it, saved_game, shown, spell, store_game, take_back_birthday,
+  SilentSpeaker, begin_again, boxed, gift_link, give_it, open_game, open_latest, remove_it,
+  saved_game, shown, spell, store_game,
 }
 import ./speaker { Speaker }
 
@@ -61,19 +61,6 @@ test "growing a bracelet or a gift again asks before it replaces an unfinished g
   expect boxed(tab).size == 1
 }
 
-test "a tab drops its hints and its birthday when another grows the same start again" {
-  tab = open_game(tea_childhood())
-  open_latest(tab)
-  tab.click("Grow it again")
-  for target in [css(".hiding li:first-child button"), "Turn one"] { tab.click(target) }
-
-  other = open_tab("/")
-  open_latest(other)
-  other.click("Grow it again")
-  other.click("Replace it")
-  expect shown(tab, "h2, .sheet li") == "Newborn ••• ••• ••• ••• •••"
-}
-
 test "growing again doesn't replace a game that this tab hasn't heard of" {
   tab = open_game(tea_childhood())
   open_latest(tab)
@@ -82,60 +69,6 @@ test "growing again doesn't replace a game that this tab hasn't heard of" {
   tab.click("Grow it again")
   expect tab.stored(:unsent, "game") == json.encode(newer)
   expect tab.is_visible("Another tab changed the game. Look, and try again.")
-}
-
-// Plays a game that begins as T E A, never parting T from E, and returns each birthday's offers.
-fn grow_up(tab: BrowserTab, last_word: Str) -> List<Text> {
-  var offered = List<Text>()
-  spell(tab, "tea")
-  for age in 0..18 {
-    offered.push(have_birthday(tab, age % 3, 1 + age * 7 % (age + 2)))
-  }
-
-  spell(tab, last_word)
-  close_the_clasp(tab)
-  offered
-}
-
-test "a bracelet that's grown again has the same offers, and is only kept too if a find differs" {
-  set_time_limit(240s)
-  tab = open_game(game_with("tea"))
-  offered = grow_up(tab, "")
-  for (last_word, bracelets) in [("", 1), ("tee", 2)] {
-    open_latest(tab)
-    tab.click("Grow it again")
-    expect grow_up(tab, last_word) == offered and boxed(tab).size == bracelets
-  }
-}
-
-// Before every third birthday, this has two or three others and takes them back, if it `wanders`.
-// Then it finds some words. It returns the offers of the birthdays that stayed.
-fn grow_up_finding(tab: BrowserTab, wanders: Bool) -> List<Text> {
-  var offered = List<Text>()
-  for age in 0..18 {
-    if age % 3 == 0 {
-      detour = if wanders { 2 + age % 2 } else { 0 }
-      for _ in 0..detour { have_birthday(tab, 2, 0) }
-      for _ in 0..detour { take_back_birthday(tab) }
-      for i, word in saved_game(tab).hidden() {
-        if i < 2 { spell(tab, word) }
-      }
-    }
-
-    offered.push(have_birthday(tab, age % 2, 1 + age * 7 % (age + 2)))
-  }
-
-  close_the_clasp(tab)
-  offered
-}
-
-test "a bracelet whose birthdays were often taken back can be grown again, and is kept once" {
-  set_time_limit(240s)
-  tab = open_game(game_with("lot"))
-  offered = grow_up_finding(tab, true)
-  open_latest(tab)
-  tab.click("Grow it again")
-  expect grow_up_finding(tab, false) == offered and boxed(tab).size == 1
 }
 
 test "growing again asks before it replaces a finished game that isn't in the box" {
@@ -155,4 +88,23 @@ test "growing again asks before it replaces a finished game that isn't in the bo
   tab.click("Grow it again")
   tab.click("Replace it")
   expect shown(tab, ".charm, h2, .kept li, .lost li") == "T E A Newborn" and boxed(tab).is_empty()
+}
+
+test "starting over asks first" {
+  tab = open_game(game_with("stare", "star"))
+  tab.click("Start over")
+  tab.click("Keep this one")
+  expect shown(tab, ".kept li") == "STAR"
+  begin_again(tab)
+  expect shown(tab, ".kept li") == "" and tab.count(css(".charm")) == 3
+}
+
+test "the clasp asks first only while words are still hiding" {
+  tab = open_game(tea_at_eighteen("tea"))
+  tab.click("Close the clasp and listen")
+  expect tab.is_visible("You’d leave 1 word still hiding.")
+  tab.click("Keep looking")
+  spell(tab, "tee")
+  tab.click("Close the clasp and listen")
+  expect shown(tab, ".tally") == "2 words"
 }

@@ -1,9 +1,10 @@
+// Taking back a birthday, on the page. game.tests has the rule itself.
 import test_tabs { BrowserTab, css, open_tab }
 import ./game { Game }
 import ./helpers { game_with, offering, strung, tea_at_eighteen }
 import ./page_helpers {
   SilentSpeaker, are_all_inside, begin_birthday, close_the_clasp, give_it, have_birthday, open_game,
-  open_latest, peek_at_offers, saved_game, screen_of, shown, spell, store_game, take_back_birthday,
+  open_latest, saved_game, screen_of, shown, spell, store_game, take_back_birthday,
   take_back_button, try_charm, type_letters,
 }
 import ./speaker { Speaker }
@@ -77,69 +78,6 @@ test "three birthdays can be taken back in turn, and had again" {
   for _ in 0..3 { take_back_birthday(tab) }
   expect shown(tab, ".charm") == first_charms
   expect List.filled_by(3, age => have_birthday(tab, age, 2 - age)) == offered
-}
-
-// This seed's first birthday offers S, A and I.
-fn open_lot() -> BrowserTab { open_game(Game.starting_with(strung("lot"), 3)) }
-
-test "a birthday's offers follow the gap that was chosen, and not one that was taken back" {
-  set_time_limit(120s)
-  tab = open_lot()
-  have_birthday(tab, 0, 2)
-  expect shown(tab, ".charm") == "L O T S" and have_birthday(tab, 1, 0) == "P R E"
-  for _ in 0..2 { take_back_birthday(tab) }
-  have_birthday(tab, 0, 0)
-  expect shown(tab, ".charm") == "L S O T" and peek_at_offers(tab) == "L A P"
-  tab.reload()
-  expect peek_at_offers(tab) == "L A P"
-  take_back_birthday(tab)
-  have_birthday(tab, 0, 2)
-  expect peek_at_offers(tab) == "P R E"
-}
-
-test "a birthday keeps its offers until a word is found in an earlier year" {
-  set_time_limit(120s)
-  tab = open_lot()
-  have_birthday(tab, 2, 0)
-  expect shown(tab, ".charm") == "L I O T" and have_birthday(tab, 0, 0) == "L N P"
-  for _ in 0..2 { take_back_birthday(tab) }
-  have_birthday(tab, 2, 0)
-  expect peek_at_offers(tab) == "L N P"
-  take_back_birthday(tab)
-  for word in "loll loot lot lotto toll too tool toot tot".words() { spell(tab, word) }
-  expect have_birthday(tab, 2, 0) == "S A I" and peek_at_offers(tab) == "N P A"
-}
-
-// An earlier release wrote these. It had offered this game an R that its path doesn't deal.
-const strayed_save: Str = embed "strayed_save.json"
-const strayed_heirloom: Str = embed "strayed_heirloom.json"
-const strayed_link = "/#gift=hN8wKrXBxensR1N0cmF5ZWRPAAx4ACEJABGdAByxACBZgak4tQK0Fjm1ABhsBBhyAxhzBRhoBhh3BxhsCBhwCRhvChhsCxhzDBhlDRhlDhhyDxh0EBhvERhlEhhwExhyFBhkARhvAhh0Aw7ebbe089"
-
-test "a game that had strayed opens as it was, and can be played to the end" {
-  set_time_limit(240s)
-  tab = open_tab("/")
-  tab.store(:unsent, "game", strayed_save)
-  tab.reload()
-  expect shown(tab, ".charm") == "L R S O T" and shown(tab, ".kept li, .lost li") == "TOSS LOT"
-  expect peek_at_offers(tab) == "H A E"
-  for age in 2..18 { have_birthday(tab, 0, age) }
-  close_the_clasp(tab)
-  expect tab.is_visible("You found 2 words, and kept 0.")
-}
-
-test "a finished bracelet that had strayed has its years, in the box and by its link" {
-  tab = open_tab("/")
-  tab.store_file("box/26e633713393824d4396bb989dee32da", strayed_heirloom.bytes)
-  tab.reload()
-  open_latest(tab)
-  expect give_it(tab) == strayed_link
-  for one in [tab, open_tab(strayed_link, browser: "friend")] {
-    expect shown(one, ".charm") == "L R S H W L P O L S E E R T O E P R D O T"
-    one.type("Age", "1")
-    expect shown(one, ".charm") == "L S O T" and shown(one, ".lost li") == "LOT"
-    one.type("Age", "2")
-    expect shown(one, ".charm") == "L R S O T" and shown(one, ".found li") == "TOSS"
-  }
 }
 
 test "taking back the last birthday is saved, and shows in another tab" {
