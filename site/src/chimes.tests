@@ -1,4 +1,4 @@
-import test_tabs { becomes_true, css, wait }
+import test_tabs { BrowserTab, becomes_true, css, wait }
 import ./helpers { finished, fullest_childhood, game_with, tea_at_eighteen, tea_childhood }
 import ./page_helpers {
   SilentSpeaker, gift_link, last_pitches, open_game, open_latest, shown, spell, store_game,
@@ -110,34 +110,47 @@ test "however a word is tapped or typed, new or known, its tune repeats the chim
   }
 }
 
+table Happening            | medley_goes_on: Bool {
+  tap_a_charm              | true
+  hide_the_tab             | true
+  mute                     | true
+  play_a_word              | false
+  change_game_in_other_tab | false
+  open_the_box             | false
+  press_stop               | false
+  wait_for_the_end         | false
+}
+
+fn let_happen(tab: BrowserTab, happening: Happening) {
+  match happening {
+    :tap_a_charm => tab.click("T sun")
+    :hide_the_tab => tab.hide()
+    :mute => tab.click("Turn the sound off")
+    :play_a_word => tab.click("EATS")
+    :change_game_in_other_tab => store_game(tab, game_with("tea"))
+    :open_the_box => tab.click("Open the jewelry box")
+    :press_stop => tab.click("Stop")
+    :wait_for_the_end => wait(10s)
+  }
+}
+
 test "wherever a medley plays and whatever happens next, it goes on exactly while Stop is offered" {
   set_time_limit(120s)
-  link = gift_link(tea_childhood(seed: 2))
-  place = each("/", "the box", link)
+  place = each("/", "the box", gift_link(tea_childhood(seed: 2)))
   tab = open_game(tea_childhood())
-  for happening in 0..8 {
+  for happening in Happening.all {
     store_game(tab, tea_childhood())
     if place == "the box" { open_latest(tab) } else { tab.visit(place) }
     tab.click("Play the medley")
     wait(2200ms)
     hushes = Speaker.hush.calls.size
-    match happening {
-      0 => tab.click("T sun")
-      1 => tab.click("EATS")
-      2 => tab.hide()
-      3 => tab.click("Turn the sound off")
-      4 => store_game(tab, game_with("tea"))
-      5 => tab.click("Open the jewelry box")
-      6 => tab.click("Stop")
-      else => wait(10s)
-    }
-
+    let_happen(tab, happening)
     tab.show()
-    goes_on = happening is 0 | 2 | 3
+    goes_on = happening.medley_goes_on
     expect (happening, Speaker.hush.calls.size == hushes) == (happening, goes_on)
     expect (happening, tab.is_visible("Stop")) == (happening, goes_on)
     if goes_on { tab.click("Stop") }
-    if happening == 3 { tab.click("Turn the sound on") }
+    if happening == :mute { tab.click("Turn the sound on") }
   }
 }
 
