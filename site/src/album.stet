@@ -2,12 +2,11 @@
 import icons { Icon }
 import ./bracelet { last_age }
 import ./chimes
-import ./diary { WordButton }
 import ./finale { MedleyStage }
-import ./game { Age, Find, Game }
+import ./game { Age, Game }
 import ./history { Year }
 import ./music
-import ./word_list { WordList }
+import ./word_list { LostWords, Tunes }
 import ./years
 
 pub view Album(game: Game, heading: view(), buttons: view()) {
@@ -73,11 +72,7 @@ view Ages(age: Age, on.pick: Age) {
 view Memories(year: Year, on.play: Text) {
   <div class="sheet">
     <p class="story">{years.story(year.age)}</p>
-    if not year.lost.is_empty() {
-      <WordList class="lost" title="This birthday lost" count={year.lost.size}>
-        for find in year.lost { <li class="tag"><s>{find.word.upper_ascii()}</s></li> }
-      </WordList>
-    }
+    <LostWords heading="This birthday lost" finds={year.lost}/>
     if not year.regained.is_empty() {
       <Tunes
         class="kept regained"
@@ -94,12 +89,4 @@ view Memories(year: Year, on.play: Text) {
     />
     <Tunes class="kept medley" heading="The medley" finds={year.medley} on.ring={on.play(value)}/>
   </div>
-}
-
-view Tunes(heading: Str, finds: [Find], on.ring: Text, ...section) {
-  <WordList title={heading} count={finds.size} when_empty="No words." ...>
-    for find in finds {
-      <WordButton word={find.word} on.ring={on.ring(find.word)}/>
-    }
-  </WordList>
 }

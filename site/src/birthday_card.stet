@@ -4,7 +4,7 @@ import ./bracelet { last_age }
 import ./charm_art { capital }
 import ./party { Plan }
 import ./play
-import ./word_list { WordList }
+import ./word_list { ForecastWords, WordList }
 import ./years
 
 pub view BirthdayCard() {
@@ -55,18 +55,14 @@ view Consequences(plan: Plan) {
     "None, and this is your last charm."
   }
 
-  <WordList
+  <ForecastWords
     class="lost"
-    title="You would lose"
-    count={forecast.lost.size}
+    heading="You would lose"
+    finds={forecast.lost}
     when_empty="Every word on your bracelet is safe."
-  >
-    for find in forecast.lost { <li class="tag">{find.word.upper_ascii()}</li> }
-  </WordList>
+  />
   if not forecast.regained.is_empty() {
-    <WordList class="kept" title="You would get back" count={forecast.regained.size}>
-      for find in forecast.regained { <li class="tag">{find.word.upper_ascii()}</li> }
-    </WordList>
+    <ForecastWords class="kept" heading="You would get back" finds={forecast.regained}/>
   }
   <WordList
     class="hiding"

@@ -1,11 +1,10 @@
 // The page beside the bracelet, which lists the words that are hiding, kept and lost.
 import icons { Icon }
 import ./bracelet { last_age }
-import ./chimes
 import ./party
 import ./play
 import ./questions { ask_to_finish }
-import ./word_list { WordList }
+import ./word_list { LostWords, Tunes, WordList }
 import ./years
 
 pub view Diary() {
@@ -23,8 +22,14 @@ pub view Diary() {
     </header>
     <div class="sheet">
       <HiddenWords/>
-      <KeptWords/>
-      <LostWords/>
+      <Tunes
+        class="kept"
+        heading="On the bracelet"
+        finds={play.kept.reversed()}
+        when_empty="Words that you find go here. Those that last until eighteen become your medley."
+        on.ring={play.play_word(value)}
+      />
+      <LostWords heading="Lost along the way" finds={play.lost}/>
     </div>
     <footer class="sticky">
       if age < last_age {
@@ -65,33 +70,4 @@ view Blank(word: Str) {
   >
     {known + "•".repeat(word.size - known.size)}
   </button>
-}
-
-view KeptWords() {
-  <WordList
-    class="kept"
-    title="On the bracelet"
-    count={play.kept.size}
-    when_empty="Words that you find go here. Those that last until eighteen become your medley."
-  >
-    for find in play.kept.reversed() {
-      <WordButton word={find.word} on.ring={play.play_word(find.word)}/>
-    }
-  </WordList>
-}
-
-pub view WordButton(word: Str, on.ring) {
-  <li>
-    <button class="plain tag" class.sounding={chimes.cue?.word == word} on.click={on.ring()}>
-      {word.upper_ascii()}
-    </button>
-  </li>
-}
-
-pub view LostWords() {
-  if play.lost.is_empty() { return }
-
-  <WordList class="lost" title="Lost along the way" count={play.lost.size}>
-    for find in play.lost { <li class="tag"><s>{find.word.upper_ascii()}</s></li> }
-  </WordList>
 }

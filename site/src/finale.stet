@@ -3,14 +3,13 @@ import icons { Icon }
 import ./box
 import ./bracelet { Bracelet }
 import ./chimes
-import ./diary { LostWords, WordButton }
 import ./game { Find }
 import ./geometry { Ring }
 import ./music { Cue }
 import ./play
 import ./questions { ask_to_start_over }
 import ./stage { HangingCharm, Middle, Stage }
-import ./word_list { WordList }
+import ./word_list { LostWords, Tunes }
 import ./years
 
 pub view FinaleStage() {
@@ -98,18 +97,15 @@ pub view Program() {
       }
     </header>
     <div class="sheet">
-      <WordList
+      <Tunes
         class="kept"
-        title="Your medley"
-        count={play.kept.size}
+        heading="Your medley"
+        finds={play.kept}
         when_empty="No words have lasted, so the harp plays alone. Tap the charms to join in."
-      >
-        for find in play.kept {
-          <WordButton word={find.word} on.ring={play.play_word(find.word)}/>
-        }
-      </WordList>
+        on.ring={play.play_word(value)}
+      />
       <Record/>
-      <LostWords/>
+      <LostWords heading="Lost along the way" finds={play.lost}/>
     </div>
     <footer>
       <button class="primary" on.click={await ask_to_start_over()}>"Begin a new bracelet"</button>
