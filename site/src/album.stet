@@ -2,9 +2,9 @@
 import icons { Icon }
 import ./bracelet { last_age }
 import ./chimes
-import ./finale { MedleyStage }
 import ./game { Age, Game }
 import ./history { Year }
+import ./medley_stage { MedleyStage }
 import ./music
 import ./word_list { LostWords, Tunes }
 import ./years
@@ -18,18 +18,14 @@ pub view Album(game: Game, heading: view(), buttons: view()) {
     @age = next
   }
 
-  fn play_medley() {
-    chimes.perform(music.medley(@year.bracelet, @year.medley), as_medley: true)
-  }
-
-  fn play_word(word: Str) { chimes.perform(music.tune(@year.bracelet, word)) }
+  fn play_word(word: Str) { chimes.play_tune(music.tune(@year.bracelet, word)) }
 
   <MedleyStage
     strand={@year.bracelet}
     medley={@year.medley}
     caption="at age {@age}"
     marks_newest={@age > 0}
-    on.play={play_medley()}
+    on.play={chimes.play_medley(@year.bracelet, @year.medley)}
   />
   <aside class="paper album" aria-label="Its years">
     <header>heading()</header>

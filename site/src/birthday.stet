@@ -1,6 +1,6 @@
 // The bracelet on a birthday, with the offers in the middle and a marker at each gap.
-import ./bracelet { Charm }
-import ./charm_art { CharmArt, capital }
+import ./bracelet { Charm, capital }
+import ./charm_art { CharmArt }
 import ./chimes
 import ./game { Forecast }
 import ./geometry { Ring }

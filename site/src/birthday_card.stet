@@ -1,7 +1,6 @@
 // The card beside the bracelet on a birthday, which says what a charm would do before it's added.
 import ./birthday { neighbors }
-import ./bracelet { last_age }
-import ./charm_art { capital }
+import ./bracelet { capital, last_age }
 import ./party { Plan }
 import ./play
 import ./word_list { ForecastWords, WordList }

@@ -1,8 +1,8 @@
 // The open jewelry box, with a picture of each bracelet.
 import icons { Icon }
 import ./box
-import ./bracelet { Bracelet }
-import ./charm_art { CharmArt, capital }
+import ./bracelet { Bracelet, capital }
+import ./charm_art { CharmArt }
 import ./geometry { Ring }
 import ./heirlooms { Row }
 import ./names

@@ -8,6 +8,8 @@ pub const most_charms = first_charms + last_age
 
 pub type Letter = u8 where 'a' <= it <= 'z'
 
+pub fn capital(letter: u8) -> Text { "{Char(letter)}".upper_ascii() }
+
 // Charms are numbered in the order that they were given, which decides their shape and chime.
 pub type Serial = Int where 0 <= it < most_charms
 

@@ -1,8 +1,6 @@
 // Draws one charm: an enamel shape with a gold rim, a ring to hang by, and its letter.
-import ./bracelet { Charm }
+import ./bracelet { Charm, capital }
 import ./years { Keepsake }
-
-pub fn capital(letter: u8) -> Text { "{Char(letter)}".upper_ascii() }
 
 pub view CharmArt(charm: Charm) {
   keepsake = years.keepsake(charm.serial)

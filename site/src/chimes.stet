@@ -1,7 +1,8 @@
 // Rings the charms, and keeps what the page shows in time with what's heard.
 import browser
 import storage
-import ./bracelet { Serial, most_charms }
+import ./bracelet { Bracelet, Serial, most_charms }
+import ./game { Find }
 import ./music { Chime, Cue, Note }
 import ./speaker { Speaker }
 
@@ -12,6 +13,7 @@ pub live is_muted = @muted.value
 pub var cue: Cue? = none
 
 var is_medley = false
+pub live is_playing = perform.running
 pub live is_medley_playing = perform.running and @is_medley
 
 // Each charm swings whenever its count goes up.
@@ -60,7 +62,14 @@ task fall_silent_on_leaving {
   })
 }
 
-pub action perform(notes: List<Note>, as_medley: Bool = false) {
+pub fn play_tune(notes: List<Note>) { perform(notes) }
+
+// This plays those of the finds that the bracelet can spell.
+pub fn play_medley(bracelet: Bracelet, finds: [Find]) {
+  perform(music.medley(bracelet, finds), as_medley: true)
+}
+
+action perform(notes: List<Note>, as_medley: Bool = false) {
   restart if running
 
   @is_medley = as_medley

@@ -1,4 +1,5 @@
 import test_tabs { BrowserTab, css, wait }
+import ./geometry { Ring }
 import ./helpers { game_with, tea_at_eighteen }
 import ./page_helpers {
   SilentSpeaker, begin_again, close_the_clasp, have_birthday, last_pitches, open_game, shown, spell,

@@ -1,8 +1,7 @@
 // The game in progress, which is saved, and the word that's being spelled, which isn't.
 import storage
 import ./box
-import ./bracelet { Letter }
-import ./charm_art { capital }
+import ./bracelet { Letter, capital }
 import ./chimes
 import ./game { Game, GameId, Verdict }
 import ./music { Note }
@@ -116,7 +115,7 @@ pub fn ring() {
   if verdict != :too_short { clear() }
   if verdict is :fresh | :known {
     @last_rung = word
-    chimes.perform(music.tune_along(tapped.bracelet, word, tapped.places))
+    chimes.play_tune(music.tune_along(tapped.bracelet, word, tapped.places))
   } else {
     chimes.refuse()
   }
@@ -127,7 +126,7 @@ pub fn ring() {
 pub fn play_word(word: Str) {
   clear()
   @last_rung = word
-  chimes.perform(music.tune(@current.bracelet, word))
+  chimes.play_tune(music.tune(@current.bracelet, word))
 }
 
 pub fn uncovered(word: Str) -> Int { @hints.get((@current.id(), word)) else 0 }
@@ -136,7 +135,7 @@ pub fn uncovered(word: Str) -> Int { @hints.get((@current.id(), word)) else 0 }
 pub fn hint(word: Str) {
   @hints[(@current.id(), word)] = min(uncovered(word) + 1, word.size - 1)
   clear()
-  chimes.perform(music.tune(@current.bracelet, word).map(note => Note { ..note, cue: none }))
+  chimes.play_tune(music.tune(@current.bracelet, word).map(note => Note { ..note, cue: none }))
 }
 
 // The player decided about the game that they saw, and another tab may have saved a different one.
@@ -162,7 +161,7 @@ pub fn add_charm(letter: Letter, gap: Int) -> Bool {
     if not it.celebrate(letter, gap) { panic("A birthday only shows charms that can be added.") }
   })
 
-  if is_added { chimes.perform(music.birthday_song()) }
+  if is_added { chimes.play_tune(music.birthday_song()) }
   is_added
 }
 
@@ -193,7 +192,7 @@ pub fn finish(seen: Game) {
 
 pub fn play_medley() {
   clear()
-  chimes.perform(music.medley(@current.bracelet, @current.finds), as_medley: true)
+  chimes.play_medley(@current.bracelet, @current.finds)
   show_stage()
 }
 

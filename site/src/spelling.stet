@@ -53,7 +53,7 @@ view Word() {
   <div class="word">
     if not word.is_empty() {
       <p class="letters">{word.upper_ascii()}</p>
-    } else if chimes.perform.running and not play.last_rung.is_empty() {
+    } else if chimes.is_playing and not play.last_rung.is_empty() {
       <p class="rung">{play.last_rung.upper_ascii()}</p>
     } else {
       <p class="prompt">{prompt()}</p>

@@ -1,6 +1,6 @@
 // Draws the bracelet. The spelling, the birthday and the medley each put their own charms on it.
-import ./bracelet { Charm }
-import ./charm_art { CharmArt, capital }
+import ./bracelet { Charm, capital }
+import ./charm_art { CharmArt }
 import ./chimes
 import ./geometry { Ring }
 import ./years
