@@ -7,6 +7,7 @@ import ./box_list { BoxList }
 import ./charm_art { Paints }
 import ./diary { Diary }
 import ./finale { FinaleStage, Program }
+import ./keyboard
 import ./masthead { Masthead }
 import ./opened { BadLink, GivenBracelet, KeptBracelet }
 import ./party
@@ -26,9 +27,9 @@ view Page() {
   <div
     class="page dark"
     class.deciding={party.is_on and screen.current == :game}
-    on.keydown={press(event)}
-    on.keyup={spelling.note_key(event)}
-    on.pointerdown={spelling.note_click()}
+    on.keydown={keyboard.key_down(event)}
+    on.keyup={keyboard.key_up(event)}
+    on.pointerdown={keyboard.pointer_down()}
   >
     <Paints/>
     <Masthead/>
@@ -55,16 +56,5 @@ view GameInProgress() {
   } else {
     <SpellingStage/>
     <Diary/>
-  }
-}
-
-fn press(event: KeyEvent) {
-  spelling.note_key(event)
-  if screen.current != :game { return }
-
-  if party.is_on {
-    if event.key == "Escape" { party.leave() }
-  } else if not play.current.is_finished {
-    spelling.press(event)
   }
 }

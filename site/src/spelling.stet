@@ -11,16 +11,7 @@ import ./stage { HangingCharm, Middle, Stage }
 pub view SpellingStage() {
   ring = Ring(play.current.bracelet.size())
 
-  <Stage
-    ring={ring}
-    lit_gaps={play.current.bracelet.gaps_along(play.taps.places)}
-    on.keydown.enter={
-      if event.target_is_self {
-        event.stop_propagation()
-        play.ring()
-      }
-    }
-  >
+  <Stage ring={ring} lit_gaps={play.current.bracelet.gaps_along(play.taps.places)}>
     for place, charm in play.current.bracelet.charms {
       <HangingCharm
         ring={ring}
@@ -99,43 +90,4 @@ view Controls() {
       <Icon name={icons.x}/>
     </button>
   </div>
-}
-
-// A click leaves the focus on its button, but only one that was reached by Tab should take Enter.
-var is_focus_from_click = false
-
-pub fn note_click() { @is_focus_from_click = true }
-
-// If Tab comes from the browser's own bar, the page only hears it let go. A dialog gives the focus
-// back when it closes, so a Tab in there doesn't count.
-pub fn note_key(event: KeyEvent) {
-  if event.key != "Tab" or event.ctrl or event.meta or event.alt { return }
-  if Window.find("dialog", "id").is_empty() { @is_focus_from_click = false }
-}
-
-pub fn press(event: KeyEvent) {
-  if event.ctrl or event.meta or event.alt { return }
-
-  key = event.key.lower_ascii()
-  if key.size == 1 and key[0] is 'a'..='z' {
-    play.type_letter(key[0])
-
-    // Enter should ring this word, and not press whichever button was used last.
-    Window.focus("stage")
-  } else if key == "backspace" {
-    play.step_back()
-  } else if key == "escape" {
-    play.clear()
-  } else if key == "enter" and event.target_is_self {
-    play.ring()
-  } else if key == "enter" and @is_focus_from_click and not play.taps.places.is_empty() {
-    play.ring()
-
-    // If Enter is held down, it would go on to press the button.
-    Window.focus("stage")
-  } else {
-    return
-  }
-
-  event.prevent_default()
 }

@@ -8,8 +8,8 @@ import ./years
 pub type Look = plain | lit | dim | newest
 
 // The children are drawn over the chain.
-pub view Stage(ring: Ring, lit_gaps: [Int], children: view(), ...section) {
-  <section id="stage" tabindex="-1" class="stage" aria-label="Bracelet" ...>
+pub view Stage(ring: Ring, lit_gaps: [Int], children: view()) {
+  <section id="stage" tabindex="-1" class="stage" aria-label="Bracelet">
     <svg class="chain" viewBox="0 0 100 100" aria-hidden="true">
       // Three dashed circles make the open links, their holes, and the links that are seen edge on.
       <g transform="translate(50 {50.0 - ring.drop()})">

@@ -11,11 +11,21 @@ pub view WordList(title: Str, count: Int, children: view(), when_empty: Str = ""
 }
 
 // Each word is a button that plays its tune, and it lights up while that's sounding.
-pub view Tunes(heading: Str, finds: [Find], on.ring: Text, when_empty: Str = "No words.", ...section) {
+pub view Tunes(
+  heading: Str,
+  finds: [Find],
+  on.ring: Text,
+  when_empty: Str = "No words.",
+  ...section,
+) {
   <WordList title={heading} count={finds.size} when_empty={when_empty} ...>
     for find in finds {
       <li>
-        <button class="plain tag" class.sounding={chimes.cue?.word == find.word} on.click={on.ring(find.word)}>
+        <button
+          class="plain tag"
+          class.sounding={chimes.cue?.word == find.word}
+          on.click={on.ring(find.word)}
+        >
           {find.word.upper_ascii()}
         </button>
       </li>
