@@ -1,6 +1,8 @@
 // The page beside the bracelet, which lists the words that are hiding, kept and lost.
 import icons { Icon }
 import ./bracelet { last_age }
+import ./hints
+import ./letters
 import ./party
 import ./play
 import ./questions { ask_to_finish }
@@ -27,7 +29,7 @@ pub view Diary() {
         heading="On the bracelet"
         finds={play.kept.reversed()}
         when_empty="Words that you find go here. Those that last until eighteen become your medley."
-        on.ring={play.play_word(value)}
+        on.ring={letters.replay(value)}
       />
       <LostWords heading="Lost along the way" finds={play.lost}/>
     </div>
@@ -60,13 +62,13 @@ view HiddenWords() {
 }
 
 view Blank(word: Str) {
-  known = word.first_bytes(play.uncovered(word)).upper_ascii()
+  known = word.first_bytes(hints.uncovered(word)).upper_ascii()
   start = if known.is_empty() { "" } else { " that starts with {known}" }
 
   <button
     class="plain tag"
     aria-label="Hint for a word of {word.size} letters{start}"
-    on.click={play.hint(word)}
+    on.click={hints.uncover(word)}
   >
     {known + "•".repeat(word.size - known.size)}
   </button>

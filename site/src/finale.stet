@@ -1,6 +1,8 @@
 // The end of a childhood, when the bracelet plays the words that it can still spell.
 import ./box
+import ./letters
 import ./medley_stage { MedleyStage }
+import ./notice
 import ./play
 import ./questions { ask_to_start_over }
 import ./word_list { LostWords, Tunes }
@@ -10,7 +12,7 @@ pub view FinaleStage() {
     strand={play.current.bracelet}
     medley={play.kept}
     caption="to take with you"
-    notice={play.notice}
+    notice={notice.text}
     on.play={play.play_medley()}
   />
 }
@@ -32,7 +34,7 @@ pub view Program() {
         heading="Your medley"
         finds={play.kept}
         when_empty="No words have lasted, so the harp plays alone. Tap the charms to join in."
-        on.ring={play.play_word(value)}
+        on.ring={letters.replay(value)}
       />
       <Record/>
       <LostWords heading="Lost along the way" finds={play.lost}/>

@@ -1,5 +1,6 @@
 // What the keys do. The page's outermost element passes on its keys and clicks from every screen,
 // since a click or a Tab on one screen can decide what Enter does on the next.
+import ./letters
 import ./party
 import ./play
 import ./screen
@@ -32,9 +33,9 @@ fn press_enter(event: KeyEvent) {
   if is_shortcut(event, is_on_stage) { return }
 
   is_on_button = not is_on_stage and not event.target_is_self
-  if is_on_button and (not @is_focus_from_click or play.taps.places.is_empty()) { return }
+  if is_on_button and (not @is_focus_from_click or letters.taps.places.is_empty()) { return }
 
-  play.ring()
+  letters.ring()
   event.prevent_default()
 
   // If Enter is held down, it would go on to press the button.
@@ -51,14 +52,14 @@ fn is_shortcut(event: KeyEvent, is_on_stage: Bool) -> Bool {
 fn edit_letters(event: KeyEvent) {
   key = event.key.lower_ascii()
   if key.size == 1 and key[0] is 'a'..='z' {
-    play.type_letter(key[0])
+    letters.type_letter(key[0])
 
     // Enter should ring this word, and not press whichever button was used last.
     Window.focus("stage")
   } else if key == "backspace" {
-    play.step_back()
+    letters.step_back()
   } else if key == "escape" {
-    play.clear()
+    letters.clear()
   } else {
     return
   }

@@ -2,6 +2,7 @@
 import ./bracelet { Bracelet, Letter }
 import ./chimes
 import ./game { Forecast, GameId }
+import ./letters
 import ./play
 
 // A choice is only good for the game and bracelet that it was made on, which another tab may
@@ -28,9 +29,9 @@ task forget_stale_choice {
 }
 
 fn weigh_offers() -> List<Offer> {
-  letters = play.current.offers else return []
+  offered = play.current.offers else return []
   gaps = play.current.bracelet.size()
-  letters.map(letter => Offer {
+  offered.map(letter => Offer {
     letter,
     forecasts: List.filled_by(gaps, gap => play.current.forecast(letter, gap)),
   })
@@ -45,7 +46,7 @@ fn full_plan() -> Plan? {
 }
 
 pub fn begin() {
-  play.interrupt()
+  letters.clear_and_stop_music()
   @choice = Choice { game: play.current.id(), bracelet: play.current.bracelet }
   play.show_stage()
 }

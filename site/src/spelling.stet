@@ -4,6 +4,8 @@ import ./bracelet { last_age }
 import ./chimes
 import ./confetti { Confetti }
 import ./geometry { Ring }
+import ./letters
+import ./notice
 import ./party
 import ./play
 import ./stage { HangingCharm, Middle, Stage }
@@ -11,27 +13,27 @@ import ./stage { HangingCharm, Middle, Stage }
 pub view SpellingStage() {
   ring = Ring(play.current.bracelet.size())
 
-  <Stage ring={ring} lit_gaps={play.current.bracelet.gaps_along(play.taps.places)}>
+  <Stage ring={ring} lit_gaps={play.current.bracelet.gaps_along(letters.taps.places)}>
     for place, charm in play.current.bracelet.charms {
       <HangingCharm
         ring={ring}
         place={place}
         charm={charm}
         look={
-          if play.taps.places.last() == place {
+          if letters.taps.places.last() == place {
             :lit
-          } else if play.taps.can_reach(place) {
+          } else if letters.taps.can_reach(place) {
             :plain
           } else {
             :dim
           }
         }
-        on.click={play.tap(place)}
+        on.click={letters.tap(place)}
       />
     }
     <Middle>
       <Word/>
-      <p class="notice" role="status">{play.notice}</p>
+      <p class="notice" role="status">{notice.text}</p>
       <Controls/>
     </Middle>
     if party.cheer.running { <Confetti/> }
@@ -39,13 +41,13 @@ pub view SpellingStage() {
 }
 
 view Word() {
-  word = play.taps.word()
+  word = letters.taps.word()
 
   <div class="word">
     if not word.is_empty() {
       <p class="letters">{word.upper_ascii()}</p>
-    } else if chimes.is_playing and not play.last_rung.is_empty() {
-      <p class="rung">{play.last_rung.upper_ascii()}</p>
+    } else if chimes.is_playing and not letters.last_rung.is_empty() {
+      <p class="rung">{letters.last_rung.upper_ascii()}</p>
     } else {
       <p class="prompt">{prompt()}</p>
     }
@@ -67,25 +69,25 @@ fn prompt() -> Text {
 }
 
 view Controls() {
-  is_empty = play.taps.places.is_empty()
+  is_empty = letters.taps.places.is_empty()
 
   <div class="controls">
     <button
       class="ghost icon"
       aria-label="Take back a letter"
       disabled={is_empty}
-      on.click={play.step_back()}
+      on.click={letters.step_back()}
     >
       <Icon name={icons.delete}/>
     </button>
-    <button class="primary" disabled={is_empty} on.click={play.ring()}>
+    <button class="primary" disabled={is_empty} on.click={letters.ring()}>
       <Icon name={icons.bell}/>"Ring it"
     </button>
     <button
       class="ghost icon"
       aria-label="Clear the letters"
       disabled={is_empty}
-      on.click={play.clear()}
+      on.click={letters.clear()}
     >
       <Icon name={icons.x}/>
     </button>
