@@ -9,6 +9,7 @@ import ./diary { Diary }
 import ./finale { FinaleStage, Program }
 import ./keyboard
 import ./masthead { Masthead }
+import ./moves
 import ./opened { BadLink, GivenBracelet, KeptBracelet }
 import ./party
 import ./play
@@ -19,9 +20,12 @@ import ./troubles { Troubles }
 
 with Speaker = WebSpeaker {}
 
-claim before play.start_over(_) { dialog.confirm returned true }
-claim before play.grow_again(seen, _) { seen.is_finished or dialog.confirm returned true }
+claim before moves.start_over(_) { dialog.confirm returned true }
+claim before moves.grow_again(seen, _) { seen.is_finished or dialog.confirm returned true }
 claim before box.remove(_) { dialog.confirm returned true }
+
+// No other file can go around the moves, and replace the game by itself.
+claim never uses play.change_as_seen except [moves.save_and_show]
 
 view Page() {
   <div

@@ -3,6 +3,7 @@ import icons { Icon }
 import ./bracelet { last_age }
 import ./hints
 import ./letters
+import ./moves
 import ./party
 import ./play
 import ./questions { ask_to_finish }
@@ -17,7 +18,7 @@ pub view Diary() {
       <div class="year">
         <h2>{years.name(age)}</h2>
         if age > 0 {
-          <button class="link" on.click={party.take_back()}>"Take back this birthday"</button>
+          <button class="link" on.click={moves.take_back()}>"Take back this birthday"</button>
         }
       </div>
       <p>{years.story(age)}</p>

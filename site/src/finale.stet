@@ -2,9 +2,11 @@
 import ./box
 import ./letters
 import ./medley_stage { MedleyStage }
+import ./moves
 import ./notice
 import ./play
 import ./questions { ask_to_start_over }
+import ./record
 import ./word_list { LostWords, Tunes }
 
 pub view FinaleStage() {
@@ -13,7 +15,7 @@ pub view FinaleStage() {
     medley={play.kept}
     caption="to take with you"
     notice={notice.text}
-    on.play={play.play_medley()}
+    on.play={moves.show_medley()}
   />
 }
 
@@ -46,8 +48,10 @@ pub view Program() {
 }
 
 view Record() {
-  if play.longest_medley > play.kept.size {
-    <p class="aside">"Your longest medley had {play.longest_medley.with_noun("word", "words")}."</p>
+  if record.longest_medley > play.kept.size {
+    <p class="aside">
+      "Your longest medley had {record.longest_medley.with_noun("word", "words")}."
+    </p>
   } else if not play.kept.is_empty() {
     <p class="aside">"That’s your longest medley yet."</p>
   }

@@ -3,7 +3,9 @@ import ./bracelet { Bracelet, Letter }
 import ./chimes
 import ./game { Forecast, GameId }
 import ./letters
+import ./moves
 import ./play
+import ./screen
 
 // A choice is only good for the game and bracelet that it was made on, which another tab may
 // change.
@@ -48,12 +50,12 @@ fn full_plan() -> Plan? {
 pub fn begin() {
   letters.clear_and_stop_music()
   @choice = Choice { game: play.current.id(), bracelet: play.current.bracelet }
-  play.show_stage()
+  screen.show_stage()
 }
 
 pub fn leave() {
   @choice = none
-  play.show_stage()
+  screen.show_stage()
 }
 
 pub fn pick_offer(index: Int) {
@@ -69,17 +71,5 @@ pub fn pick_gap(gap: Int) {
 pub fn confirm() {
   chosen = copy @plan else return
   leave()
-  if play.add_charm(chosen.letter, chosen.gap) { cheer() }
-}
-
-pub fn take_back() {
-  cheer.stop()
-  play.take_back()
-}
-
-// Confetti falls while this runs.
-pub action cheer() {
-  restart if running
-
-  await sleep(3200ms)
+  moves.add_charm(chosen.letter, chosen.gap)
 }

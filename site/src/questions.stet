@@ -4,6 +4,7 @@ import widgets/dialog
 import ./box
 import ./game { Game }
 import ./heirlooms { Row }
+import ./moves
 import ./names
 import ./party
 import ./play
@@ -24,7 +25,7 @@ pub fn ask_to_start_over() {
   )
   if not is_sure { return }
   party.leave()
-  play.start_over(seen)
+  moves.start_over(seen)
 }
 
 pub fn ask_to_grow_again(model: Game) {
@@ -41,12 +42,12 @@ pub fn ask_to_grow_again(model: Game) {
   }
 
   router.push("/")
-  play.grow_again(seen, model)
+  moves.grow_again(seen, model)
 }
 
 pub fn ask_to_finish() {
   seen = copy play.current
-  if play.hidden.is_empty() { return play.finish(seen) }
+  if play.hidden.is_empty() { return moves.finish(seen) }
 
   is_sure = await dialog.confirm(
     "Close the clasp for good?",
@@ -54,7 +55,7 @@ pub fn ask_to_finish() {
     accept: "Close it",
     decline: "Keep looking",
   )
-  if is_sure { play.finish(seen) }
+  if is_sure { moves.finish(seen) }
 }
 
 pub fn ask_to_remove(row: Row) {

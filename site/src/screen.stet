@@ -31,3 +31,9 @@ table main_part(shown: Screen) -> Str {
   :bad_link => "refusal"
   else      => "stage"
 }
+
+// On a phone, the buttons that move the game on are well below the bracelet.
+pub fn show_stage() {
+  Window.focus("stage")
+  Window.scroll("html", 0, 0)
+}

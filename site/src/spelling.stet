@@ -6,7 +6,6 @@ import ./confetti { Confetti }
 import ./geometry { Ring }
 import ./letters
 import ./notice
-import ./party
 import ./play
 import ./stage { HangingCharm, Middle, Stage }
 
@@ -36,7 +35,7 @@ pub view SpellingStage() {
       <p class="notice" role="status">{notice.text}</p>
       <Controls/>
     </Middle>
-    if party.cheer.running { <Confetti/> }
+    <Confetti/>
   </Stage>
 }
 
