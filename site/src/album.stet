@@ -4,10 +4,10 @@ import ./bracelet { last_age }
 import ./chimes
 import ./game { Age, Game }
 import ./history { Year }
+import ./keepsakes
 import ./medley_stage { MedleyStage }
 import ./music
 import ./word_list { LostWords, Tunes }
-import ./years
 
 pub view Album(game: Game, heading: view(), buttons: view()) {
   var age: Age = last_age
@@ -67,7 +67,7 @@ view Ages(age: Age, on.pick: Age) {
 
 view Memories(year: Year, on.play: Text) {
   <div class="sheet">
-    <p class="story">{years.story(year.age)}</p>
+    <p class="story">{keepsakes.story(year.age)}</p>
     <LostWords heading="This birthday lost" finds={year.lost}/>
     if not year.regained.is_empty() {
       <Tunes

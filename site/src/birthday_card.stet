@@ -1,15 +1,15 @@
 // The card beside the bracelet on a birthday, which says what a charm would do before it's added.
+import ./ages
 import ./birthday { neighbors }
 import ./bracelet { capital, last_age }
 import ./party { Plan }
 import ./play
 import ./word_list { ForecastWords, WordList }
-import ./years
 
 pub view BirthdayCard() {
   <aside class="paper" aria-label="Birthday card">
     <header>
-      <h2>"Happy {years.ordinal(play.current.age() + 1)} birthday"</h2>
+      <h2>"Happy {ages.ordinal(play.current.age() + 1)} birthday"</h2>
       <p role="status">
         if party.plan is some(plan) {
           "The letter {capital(plan.letter)} would come between {neighbors(plan.gap)}."

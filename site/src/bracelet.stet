@@ -238,7 +238,7 @@ pub proof fn every_route_is_found(bracelet: Bracelet, word: [u8], route: [Int]) 
 }
 
 // These two letters are on one charm, or on two that touch.
-pub spec fn are_linked(bracelet: Bracelet, first: u8, second: u8) -> Bool {
+pub spec fn letters_touch(bracelet: Bracelet, first: u8, second: u8) -> Bool {
   any from, one in bracelet.charms {
     any to, other in bracelet.charms {
       one.letter == first and other.letter == second and are_touching(bracelet.size(), from, to)
@@ -249,7 +249,7 @@ pub spec fn are_linked(bracelet: Bracelet, first: u8, second: u8) -> Bool {
 pub spec fn follows_the_chain(bracelet: Bracelet, word: [u8]) -> Bool {
   (every letter in word {
     any charm in bracelet.charms { charm.letter == letter }
-  }) and (every i in 1..word.size { are_linked(bracelet, word[i - 1], word[i]) })
+  }) and (every i in 1..word.size { letters_touch(bracelet, word[i - 1], word[i]) })
 }
 
 pub proof fn spelling_follows_the_chain(bracelet: Bracelet, word: [u8]) {

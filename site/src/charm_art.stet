@@ -1,9 +1,9 @@
 // Draws one charm: an enamel shape with a gold rim, a ring to hang by, and its letter.
 import ./bracelet { Charm, capital }
-import ./years { Keepsake }
+import ./keepsakes { Keepsake }
 
 pub view CharmArt(charm: Charm) {
-  keepsake = years.keepsake(charm.serial)
+  keepsake = keepsakes.keepsake(charm.serial)
 
   <svg class="charm-art" viewBox="0 0 100 100" aria-hidden="true">
     <path class="hanger" d="M50 2V40"/>

@@ -1,14 +1,15 @@
 // The page beside the bracelet, which lists the words that are hiding, kept and lost.
 import icons { Icon }
+import ./ages
 import ./bracelet { last_age }
 import ./hints
+import ./keepsakes
 import ./letters
 import ./moves
 import ./party
 import ./play
 import ./questions { ask_to_finish }
 import ./word_list { LostWords, Tunes, WordList }
-import ./years
 
 pub view Diary() {
   age = play.current.age()
@@ -16,12 +17,12 @@ pub view Diary() {
   <aside class="paper" aria-label="Diary">
     <header>
       <div class="year">
-        <h2>{years.name(age)}</h2>
+        <h2>{ages.name(age)}</h2>
         if age > 0 {
           <button class="link" on.click={moves.take_back()}>"Take back this birthday"</button>
         }
       </div>
-      <p>{years.story(age)}</p>
+      <p>{keepsakes.story(age)}</p>
     </header>
     <div class="sheet">
       <HiddenWords/>
@@ -37,7 +38,7 @@ pub view Diary() {
     <footer class="sticky">
       if age < last_age {
         <button class="primary" on.click={party.begin()}>
-          <Icon name={icons.cake}/>"Turn {years.name(age + 1).lower_ascii()}"
+          <Icon name={icons.cake}/>"Turn {ages.name(age + 1).lower_ascii()}"
         </button>
       } else {
         <button class="primary" on.click={await ask_to_finish()}>

@@ -6,7 +6,7 @@ import ./bracelet {
   going_back_leaves_the_past_alone, last_age,
 }
 import ./dictionary
-import ./links { Links }
+import ./letter_pairs { LetterPairs }
 import ./offers { Offers, favor_new_words, new_words }
 
 // Each of these spells at least five words, most of which a child would know.
@@ -220,14 +220,14 @@ pub fn Game.forecast(self, letter: Letter, gap: Int) -> Forecast {
   claim result.opened == new_words(@bracelet, @found_words(), letter, gap)
 
   grown = @bracelet.with_charm(letter, gap)
-  links = Links(@bracelet)
+  pairs = LetterPairs(@bracelet)
   Forecast {
     lost: @finds.filter(find => @bracelet.can_spell(find.word) and not grown.can_spell(find.word)),
     regained: @finds.filter(
       find => grown.can_spell(find.word) and not @bracelet.can_spell(find.word)
     ),
     opened: dictionary.words.count(word => {
-      links.might_open(word, letter)
+      pairs.might_open(word, letter)
         and grown.can_spell(word)
         and not @bracelet.can_spell(word)
         and not @has_found(word)

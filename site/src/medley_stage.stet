@@ -1,12 +1,12 @@
 // A bracelet that can play its medley, at the end of a game or in an album.
 import icons { Icon }
+import ./ages
 import ./bracelet { Bracelet }
 import ./chimes
 import ./game { Find }
 import ./geometry { Ring }
 import ./music { Cue }
 import ./stage { HangingCharm, Middle, Stage }
-import ./years
 
 pub view MedleyStage(
   strand: Bracelet,
@@ -66,7 +66,7 @@ view Lyric(cue: Cue, medley: [Find]) {
     if find.age == 0 {
       "found in the cradle"
     } else {
-      "found at {years.name(find.age).lower_ascii()}"
+      "found at {ages.name(find.age).lower_ascii()}"
     }
   </p>
 }

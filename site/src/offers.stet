@@ -2,7 +2,7 @@
 import random { Rng }
 import ./bracelet { Bracelet, Letter, last_age }
 import ./dictionary
-import ./links { Links }
+import ./letter_pairs { LetterPairs }
 
 // Each letter's score is multiplied by a number up to this, so that E and S don't win every year.
 const most_luck = 100
@@ -73,17 +73,17 @@ fn score_letters(bracelet: Bracelet, found: [Text], edit rng: Rng) -> List<Prosp
   claim every prospect in result { is_scored(prospect, bracelet, found) }
 
   closed = dictionary.words.filter(word => not bracelet.can_spell(word) and not found.has(word))
-  links = Links(bracelet)
+  pairs = LetterPairs(bracelet)
   var prospects = List<Prospect>()
   for index in 0..26 {
     letter = Letter('a' + index)
-    likely = closed.filter(word => links.might_open(word, letter))
+    likely = closed.filter(word => pairs.might_open(word, letter))
     prove every gap in 0..bracelet.size() {
       spellable(bracelet.with_charm(letter, gap), likely) == new_words(bracelet, found, letter, gap)
     } by {
       grown = bracelet.with_charm(letter, gap)
       prove every word in closed {
-        if grown.can_spell(word) { links.might_open(word, letter) }
+        if grown.can_spell(word) { pairs.might_open(word, letter) }
       }
 
       prove spellable(grown, likely) == spellable(grown, closed)

@@ -5,7 +5,7 @@ import ./album { Album }
 import ./box
 import ./game { Game }
 import ./gift { Gift }
-import ./give { GiveDialog }
+import ./give_dialog { GiveDialog }
 import ./names
 import ./questions { ask_to_grow_again, ask_to_remove }
 import ./rename { RenameDialog }
@@ -41,7 +41,7 @@ pub view KeptBracelet(id: Str) {
         class="primary"
         on.click={
           @is_giving = true
-          give.copy_link(heirloom)
+          give_dialog.copy_link(heirloom)
         }
       >
         <Icon name={icons.gift}/>"Give this bracelet"

@@ -3,7 +3,7 @@ import ./bracelet { Charm, capital }
 import ./charm_art { CharmArt }
 import ./chimes
 import ./geometry { Ring }
-import ./years
+import ./keepsakes
 
 pub type Look = plain | lit | dim | newest
 
@@ -34,7 +34,7 @@ pub view HangingCharm(ring: Ring, place: Int, charm: Charm, look: Look, ...butto
 
   <button
     class="plain charm charm-{shown.name}"
-    aria-label="{capital(charm.letter)} {years.keepsake(charm.serial).name}{remark}"
+    aria-label="{capital(charm.letter)} {keepsakes.keepsake(charm.serial).name}{remark}"
     style.left="{middle.x}%"
     style.top="{middle.y}%"
     style.width="{ring.charm_size}%"

@@ -29,17 +29,3 @@ pub table Keepsake | enamel: Literal | story: Str {
 pub fn keepsake(serial: Serial) -> Keepsake { Keepsake.all[serial] }
 
 pub fn story(age: Age) -> Str { keepsake(age + first_charms - 1).story }
-
-const names: List<Text> = [
-  "Newborn", "One", "Two", "Three", "Four", "Five", "Six", "Seven", "Eight", "Nine", "Ten",
-  "Eleven", "Twelve", "Thirteen", "Fourteen", "Fifteen", "Sixteen", "Seventeen", "Eighteen",
-]
-
-pub fn name(age: Age) -> Str { names[age] }
-
-pub table ordinal(birthday: Int) -> Text {
-  1    => "1st"
-  2    => "2nd"
-  3    => "3rd"
-  else => "{birthday}th"
-}

@@ -1,10 +1,11 @@
-// Trying every word with every charm in every gap would stall the page, so this rules most out.
+// Which letters touch on a bracelet. Trying every word with every charm in every gap would stall
+// the page, so this rules most out.
 import ./bracelet {
-  Bracelet, Letter, are_linked, are_touching, every_route_is_found, spelling_follows_the_chain,
+  Bracelet, Letter, are_touching, every_route_is_found, letters_touch, spelling_follows_the_chain,
 }
 
 // For each pair of bytes, this says whether the second can be tapped straight after the first.
-pub type Links { pairs: List<Bool>, pub readonly bracelet: ProofOnly<Bracelet> }
+pub type LetterPairs { pairs: List<Bool>, pub readonly bracelet: ProofOnly<Bracelet> }
   where pairs.size == 256 * 256
   claim every place in 0..@bracelet.size() { has_steps_at(@pairs, @bracelet, place) }
 
@@ -16,7 +17,7 @@ spec fn has_steps_at(pairs: [Bool], bracelet: Bracelet, place: Int) -> Bool {
   pairs[pair_index(here, here)] and pairs[pair_index(here, next)] and pairs[pair_index(next, here)]
 }
 
-pub fn Links.new(bracelet: Bracelet) -> Links {
+pub fn LetterPairs.new(bracelet: Bracelet) -> LetterPairs {
   claim result.bracelet == bracelet
 
   var pairs = List.filled(256 * 256, false)
@@ -27,13 +28,13 @@ pub fn Links.new(bracelet: Bracelet) -> Links {
     pairs[pair_index(neighbor.letter, charm.letter)] = true
   }
 
-  Links { pairs, bracelet: proof_only(bracelet) }
+  LetterPairs { pairs, bracelet: proof_only(bracelet) }
 }
 
 fn pair_index(first: u8, second: u8) -> Int { Int(first) * 256 + second }
 
 // A new charm only adds steps to and from itself, so a word's other steps must be there already.
-pub fn Links.might_open(self, word: [u8], letter: Letter) -> Bool {
+pub fn LetterPairs.might_open(self, word: [u8], letter: Letter) -> Bool {
   // It never rules out a word that the letter would open, in any gap.
   claim every gap: Int {
     if @bracelet.has_room_at(gap) and @bracelet.with_charm(letter, gap).can_spell(word) {
@@ -55,7 +56,7 @@ proof fn other_steps_were_there(bracelet: Bracelet, letter: Letter, gap: Int, wo
   require bracelet.has_room_at(gap) and bracelet.with_charm(letter, gap).can_spell(word)
   claim word.has(letter) or bracelet.can_spell(word)
   claim every i in 1..word.size {
-    word[i - 1] == letter or word[i] == letter or are_linked(bracelet, word[i - 1], word[i])
+    word[i - 1] == letter or word[i] == letter or letters_touch(bracelet, word[i - 1], word[i])
   }
 
   grown = bracelet.with_charm(letter, gap)

@@ -5,9 +5,9 @@ test "the shortcut rules out no word that a charm would open" {
   set_time_limit(120s)
   strand = strung(each("tea", "banter", "streamdolinepastewob"))
   letter = Letter(each('a'..='z'))
-  links = Links(strand)
+  pairs = LetterPairs(strand)
   ruled_out = dictionary.words.filter(
-    word => not links.might_open(word, letter) and not strand.can_spell(word)
+    word => not pairs.might_open(word, letter) and not strand.can_spell(word)
   )
   for gap in 0..strand.size() {
     grown = strand.with_charm(letter, gap)
@@ -16,12 +16,12 @@ test "the shortcut rules out no word that a charm would open" {
 }
 
 test "a word may cross the gap that closes a long bracelet, either way, or have its charm there" {
-  links = Links(strung("atqqqqqqqqqqqqqqqqqc"))
-  expect links.might_open("cats", 's') and links.might_open("tack", 'k')
-  expect links.might_open("coat", 'o')
+  pairs = LetterPairs(strung("atqqqqqqqqqqqqqqqqqc"))
+  expect pairs.might_open("cats", 's') and pairs.might_open("tack", 'k')
+  expect pairs.might_open("coat", 'o')
 }
 
 // The claim would allow a shortcut that ruled nothing out.
 test "the shortcut rules out a word that lacks the letter, or needs another missing step" {
-  expect not Links(strung("stare")).might_open(each("star", "toast"), 'o')
+  expect not LetterPairs(strung("stare")).might_open(each("star", "toast"), 'o')
 }

@@ -1,3 +1,4 @@
+// The dialog that shows a bracelet's link, and copies it. gift.stet has what's in the link.
 import browser
 import widgets/dialog
 import ./gift { Gift }
