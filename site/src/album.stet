@@ -21,7 +21,7 @@ pub view Album(game: Game, heading: view(), buttons: view()) {
   fn play_word(word: Str) { chimes.play_tune(music.tune(@year.bracelet, word)) }
 
   <MedleyStage
-    strand={@year.bracelet}
+    bracelet={@year.bracelet}
     medley={@year.medley}
     caption="at age {@age}"
     marks_newest={@age > 0}

@@ -29,7 +29,7 @@ view Tile(row: Row) {
   game = row.heirloom.game
 
   <a class="tile" href="/#box={row.id}">
-    <Picture strand={game.bracelet}/>
+    <Picture bracelet={game.bracelet}/>
     <h3 dir="auto">{names.title(row.heirloom.name, game.bracelet)}</h3>
     <p>"A medley of {game.kept().size.with_noun("word", "words")}"</p>
     if row.heirloom.is_gift {
@@ -38,18 +38,18 @@ view Tile(row: Row) {
   </a>
 }
 
-view Picture(strand: Bracelet) {
-  ring = Ring(strand.size())
+view Picture(bracelet: Bracelet) {
+  ring = Ring(bracelet.size())
 
   <div
     class="picture"
     role="img"
-    aria-label={strand.charms.map(charm => capital(charm.letter)).join(" ")}
+    aria-label={bracelet.charms.map(charm => capital(charm.letter)).join(" ")}
   >
     <svg viewBox="0 0 100 100" aria-hidden="true">
       <circle cx="50" cy={50.0 - ring.drop()} r={ring.radius}/>
     </svg>
-    for place, charm in strand.charms {
+    for place, charm in bracelet.charms {
       middle = ring.point(F64(place))
       <span style.left="{middle.x}%" style.top="{middle.y}%" style.width="{ring.charm_size}%">
         <CharmArt charm={charm}/>

@@ -11,7 +11,7 @@ import ./word_list { LostWords, Tunes }
 
 pub view FinaleStage() {
   <MedleyStage
-    strand={play.current.bracelet}
+    bracelet={play.current.bracelet}
     medley={play.kept}
     caption="to take with you"
     notice={notice.text}

@@ -219,16 +219,16 @@ pub fn Game.forecast(self, letter: Letter, gap: Int) -> Forecast {
   require @bracelet.has_room_at(gap)
   claim result.opened == new_words(@bracelet, @found_words(), letter, gap)
 
-  grown = @bracelet.with_charm(letter, gap)
+  after = @bracelet.with_charm(letter, gap)
   pairs = LetterPairs(@bracelet)
   Forecast {
-    lost: @finds.filter(find => @bracelet.can_spell(find.word) and not grown.can_spell(find.word)),
+    lost: @finds.filter(find => @bracelet.can_spell(find.word) and not after.can_spell(find.word)),
     regained: @finds.filter(
-      find => grown.can_spell(find.word) and not @bracelet.can_spell(find.word)
+      find => after.can_spell(find.word) and not @bracelet.can_spell(find.word)
     ),
     opened: dictionary.words.count(word => {
       pairs.might_open(word, letter)
-        and grown.can_spell(word)
+        and after.can_spell(word)
         and not @bracelet.can_spell(word)
         and not @has_found(word)
     }),
@@ -253,9 +253,9 @@ pub fn Game.celebrate(edit self, letter: Letter, gap: Int) -> Bool {
   claim if result { @has_good_offers() and @has_due_offers() }
 
   if not @can_add(letter, gap) { return false }
-  grown = @bracelet.with_charm(letter, gap)
-  @offers = next_offers(grown, @finds, @seed)
-  @bracelet = grown
+  after = @bracelet.with_charm(letter, gap)
+  @offers = next_offers(after, @finds, @seed)
+  @bracelet = after
   true
 }
 

@@ -59,13 +59,13 @@ proof fn other_steps_were_there(bracelet: Bracelet, letter: Letter, gap: Int, wo
     word[i - 1] == letter or word[i] == letter or letters_touch(bracelet, word[i - 1], word[i])
   }
 
-  grown = bracelet.with_charm(letter, gap)
+  after = bracelet.with_charm(letter, gap)
 
   // Each step is between charms that touch, and two old charms that touch now also did before.
-  spelling_follows_the_chain(grown, word)
+  spelling_follows_the_chain(after, word)
 
   // A route that avoids the new charm is a route on the old bracelet too.
-  if grown.route(word) is some(route) and not word.has(letter) {
+  if after.route(word) is some(route) and not word.has(letter) {
     every_route_is_found(bracelet, word, route.map(place => old_place(place, gap)))
   }
 }

@@ -3,15 +3,15 @@ import ./helpers { strung }
 
 test "the shortcut rules out no word that a charm would open" {
   set_time_limit(120s)
-  strand = strung(each("tea", "banter", "streamdolinepastewob"))
+  bracelet = strung(each("tea", "banter", "streamdolinepastewob"))
   letter = Letter(each('a'..='z'))
-  pairs = LetterPairs(strand)
+  pairs = LetterPairs(bracelet)
   ruled_out = dictionary.words.filter(
-    word => not pairs.might_open(word, letter) and not strand.can_spell(word)
+    word => not pairs.might_open(word, letter) and not bracelet.can_spell(word)
   )
-  for gap in 0..strand.size() {
-    grown = strand.with_charm(letter, gap)
-    expect ruled_out.first_where(word => grown.can_spell(word)) is none
+  for gap in 0..bracelet.size() {
+    after = bracelet.with_charm(letter, gap)
+    expect ruled_out.first_where(word => after.can_spell(word)) is none
   }
 }
 

@@ -9,22 +9,22 @@ import ./music { Cue }
 import ./stage { HangingCharm, Middle, Stage }
 
 pub view MedleyStage(
-  strand: Bracelet,
+  bracelet: Bracelet,
   medley: [Find],
   caption: Str,
   on.play,
   marks_newest: Bool = false,
   notice: Str = "",
 ) {
-  ring = Ring(strand.size())
+  ring = Ring(bracelet.size())
 
-  <Stage ring={ring} lit_gaps={sounding_gaps(strand)}>
-    for place, charm in strand.charms {
+  <Stage ring={ring} lit_gaps={sounding_gaps(bracelet)}>
+    for place, charm in bracelet.charms {
       <HangingCharm
         ring={ring}
         place={place}
         charm={charm}
-        look={if marks_newest and charm.serial == strand.size() - 1 { :newest } else { :plain }}
+        look={if marks_newest and charm.serial == bracelet.size() - 1 { :newest } else { :plain }}
         on.click={chimes.join_in(charm.serial)}
       />
     }
@@ -51,10 +51,10 @@ pub view MedleyStage(
   </Stage>
 }
 
-fn sounding_gaps(strand: Bracelet) -> List<Int> {
+fn sounding_gaps(bracelet: Bracelet) -> List<Int> {
   cue = chimes.cue else return []
-  route = strand.route(cue.word) else return []
-  strand.gaps_along(route[..cue.index + 1])
+  route = bracelet.route(cue.word) else return []
+  bracelet.gaps_along(route[..cue.index + 1])
 }
 
 view Lyric(cue: Cue, medley: [Find]) {

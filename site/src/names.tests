@@ -1,8 +1,8 @@
 import ./helpers { strung }
 
 test "a bracelet is called after its first three charms, wherever they've got to" {
-  strand = strung("tea").with_charm('x', 0)
-  expect title("", strand) == "The TEA bracelet" and title("Gran's", strand) == "Gran's"
+  bracelet = strung("tea").with_charm('x', 0)
+  expect title("", bracelet) == "The TEA bracelet" and title("Gran's", bracelet) == "Gran's"
 }
 
 expect from_typed("  Zoë & 美咲 #1?  ") == "Zoë & 美咲 #1?"

@@ -18,9 +18,9 @@ type Luck = Int where 1 <= it <= most_luck
 pub spec fn new_words(bracelet: Bracelet, found: [Text], letter: Letter, gap: Int) -> Int {
   require bracelet.has_room_at(gap)
 
-  grown = bracelet.with_charm(letter, gap)
+  after = bracelet.with_charm(letter, gap)
   dictionary.words.count(
-    word => grown.can_spell(word) and not bracelet.can_spell(word) and not found.has(word)
+    word => after.can_spell(word) and not bracelet.can_spell(word) and not found.has(word)
   )
 }
 
@@ -81,13 +81,13 @@ fn score_letters(bracelet: Bracelet, found: [Text], edit rng: Rng) -> List<Prosp
     prove every gap in 0..bracelet.size() {
       spellable(bracelet.with_charm(letter, gap), likely) == new_words(bracelet, found, letter, gap)
     } by {
-      grown = bracelet.with_charm(letter, gap)
+      after = bracelet.with_charm(letter, gap)
       prove every word in closed {
-        if grown.can_spell(word) { pairs.might_open(word, letter) }
+        if after.can_spell(word) { pairs.might_open(word, letter) }
       }
 
-      prove spellable(grown, likely) == spellable(grown, closed)
-      filtering_first_counts_the_same(dictionary.words, bracelet, grown, found)
+      prove spellable(after, likely) == spellable(after, closed)
+      filtering_first_counts_the_same(dictionary.words, bracelet, after, found)
     }
 
     opens = most_opened(bracelet, letter, likely)
@@ -127,8 +127,8 @@ fn most_opened(bracelet: Bracelet, letter: Letter, closed: [Text]) -> Size {
 
   var most = 0
   for gap in 0..bracelet.size() {
-    grown = bracelet.with_charm(letter, gap)
-    most = max(most, closed.count(word => grown.can_spell(word)))
+    after = bracelet.with_charm(letter, gap)
+    most = max(most, closed.count(word => after.can_spell(word)))
   }
 
   most
@@ -141,12 +141,12 @@ spec fn spellable(bracelet: Bracelet, words: [Text]) -> Int {
 proof fn filtering_first_counts_the_same(
   words: [Text],
   before: Bracelet,
-  grown: Bracelet,
+  after: Bracelet,
   found: [Text],
 ) {
-  claim spellable(grown, words.filter(word => not before.can_spell(word) and not found.has(word)))
+  claim spellable(after, words.filter(word => not before.can_spell(word) and not found.has(word)))
     == words.count(
-      word => grown.can_spell(word) and not before.can_spell(word) and not found.has(word)
+      word => after.can_spell(word) and not before.can_spell(word) and not found.has(word)
     )
 }
 

@@ -17,27 +17,27 @@ test "the luckiest useless letter loses to the unluckiest useful one" {
 
 test "offers vary with the luck, and each opens a word" {
   set_time_limit(120s)
-  strand = strung("tea")
+  bracelet = strung("tea")
   var seen = Set<Letter>()
   for seed in 0..12 {
     var rng = random.new(seed)
-    for letter in draw(strand, [], edit rng) { seen.add(letter) }
+    for letter in draw(bracelet, [], edit rng) { seen.add(letter) }
   }
 
   expect seen.size >= 8
-  closed = dictionary.words.filter(word => not strand.can_spell(word))
-  for letter in seen { expect most_opened(strand, letter, closed) > 0 }
+  closed = dictionary.words.filter(word => not bracelet.can_spell(word))
+  for letter in seen { expect most_opened(bracelet, letter, closed) > 0 }
 }
 
 test "a word that was found before doesn't count as new" {
-  strand = strung("tea")
+  bracelet = strung("tea")
   var found = List<Text>()
   for gap in 0..3 {
-    found.append(dictionary.words_on(strand.with_charm('s', gap)))
+    found.append(dictionary.words_on(bracelet.with_charm('s', gap)))
   }
 
   var rng = random.new(each(0..6))
-  expect not draw(strand, found, edit rng).has('s')
+  expect not draw(bracelet, found, edit rng).has('s')
 }
 
 test "a letter's score counts the gap that closes a long bracelet, and leaves out found words" {
@@ -54,7 +54,7 @@ test "a letter's score counts the gap that closes a long bracelet, and leaves ou
 
 test "the only letter that opens a word is always offered, and there are three offers even if none does" {
   var rng = random.new(each(0..4))
-  strand = strung("tea")
-  expect draw(strand, dictionary.words.filter(word => word != "wet"), edit rng).has('w')
-  expect draw(strand, dictionary.words, edit rng).size == 3
+  bracelet = strung("tea")
+  expect draw(bracelet, dictionary.words.filter(word => word != "wet"), edit rng).has('w')
+  expect draw(bracelet, dictionary.words, edit rng).size == 3
 }
