@@ -5,7 +5,9 @@ import ./game { Game }
 import ./heirlooms { Entry, Row }
 import ./names { Name }
 
-live entries = storage.records<Entry>("box", shows_notice: false)
+const records_name = "box"
+
+live entries = storage.records<Entry>(records_name, shows_notice: false)
 
 pub live rows = heirlooms.listing(@entries.all)
 
@@ -43,8 +45,12 @@ pub fn remove(id: Str) { @entries.set(id, :removed) }
 // This asks the disk, since a tab may hear that a game is finished before it hears that the
 // bracelet has been renamed or removed.
 pub fn has_never_held(game: Game) -> Bool {
-  await Storage.get_file("box/{heirlooms.fingerprint(game)}") is :missing
+  await Storage.get_file(file_of(heirlooms.fingerprint(game))) is :missing
 }
+
+// `storage.records` can't be asked to read one record afresh, but `stet doc storage.records` says
+// that it keeps each in this file.
+fn file_of(id: Str) -> Text { "{records_name}/{id}" }
 
 // Any save takes the changes that failed along with it.
 pub fn save_again() {

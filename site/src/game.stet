@@ -79,6 +79,7 @@ pub spec fn Game.has_good_offers(self) -> Bool {
 pub spec fn Game.has_due_offers(self) -> Bool { @offers == next_offers(@bracelet, @finds, @seed) }
 
 pub fn Game.new(seed: u32) -> Game {
+  // This says 3 and not `first_charms`, so that changing the constant breaks the proof.
   claim result.bracelet.size() == 3 and result.finds.is_empty() and result.has_good_offers()
   claim result.has_due_offers()
 
@@ -199,6 +200,7 @@ pub fn Game.judge(self, word: Str) -> Verdict {
 }
 
 pub fn Game.ring(edit self, word: Str) -> Verdict {
+  // This says 3 and not `shortest_word`, so that changing the constant breaks the proof.
   spec is_listed = word.size >= 3 and dictionary.is_word(word)
   spec is_hidden = is_listed and old (@bracelet.can_spell(word) and not @has_found(word))
   claim (result == :fresh) == (is_hidden and not old @is_finished)
@@ -324,6 +326,7 @@ pub proof fn the_same_path_has_the_same_offers(one: Game, other: Game) {
 }
 
 pub fn Game.finish(edit self) {
+  // This says 18 and not `last_age`, so that changing the constant breaks the proof.
   claim identical(self, Game { ..old self, is_finished: @age() == 18, regrowth: @regrowth })
   claim @is_finished or identical(self, old self)
 

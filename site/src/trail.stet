@@ -6,6 +6,7 @@ pub type Trail { pub readonly bracelet: Bracelet, pub readonly places: List<Int>
   claim every place in @places { 0 <= place < @bracelet.size() }
   // Consecutive letters come from neighboring charms, or from a repeated tap on one.
   claim every i in 1..@places.size { are_touching(@bracelet.size(), @places[i - 1], @places[i]) }
+  // The claims here say 9 and not `longest_word`, so that changing the constant breaks the proof.
   claim @places.size <= 9
   claim every method { @bracelet == old @bracelet }
 
@@ -53,6 +54,8 @@ pub fn Trail.tap(edit self, place: Int) -> Step {
 // A key doesn't say which of two matching charms is meant, so the word moves if it has to.
 pub fn Trail.type_letter(edit self, letter: u8) -> Step {
   spec typed = old @letters() + [letter]
+
+  // As in Trail's own claim, the 9 pins `longest_word`.
   claim (result == :taken) == (typed.size <= 9 and @bracelet.can_spell(typed))
   claim if result == :taken { @letters() == typed } else { identical(self, old self) }
   claim (result == :too_long) == (typed.size > 9)
