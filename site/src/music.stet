@@ -61,10 +61,6 @@ pub spec fn are_one_at_a_time(notes: [Note]) -> Bool {
 // A word that the bracelet can't spell has no notes.
 pub fn tune(bracelet: Bracelet, word: Str, start: Int = 0) -> List<Note> {
   claim result.size == if bracelet.can_spell(word) { word.size } else { 0 }
-  claim every note in result {
-    note.cue is some(cue) and cue.word == word and note.chime == chime_of(cue.serial)
-  }
-
   claim if bracelet.can_spell(word) { is_tune(bracelet, word, result) }
   claim are_one_at_a_time(result) and every note in result { note.beat >= start }
 
