@@ -39,3 +39,11 @@ test "a candle is lit for each year" {
   expect shown(tab, "h2") == "Two" and tab.is_visible("The year you stood in every puddle.")
   expect tab.count(css(".candle")) == 18 and tab.count(css(".candle.burning")) == 2
 }
+
+test "a hint doesn't outlast a reload" {
+  tab = open_game(game_with("tea", "ate eat tat tea"))
+  tab.click("Hint for a word of 3 letters")
+  expect shown(tab, ".hiding li") == "T••"
+  tab.reload()
+  expect shown(tab, ".hiding li") == "•••"
+}

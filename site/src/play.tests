@@ -2,7 +2,7 @@ import test_tabs { css, open_tab }
 import ./dictionary
 import ./helpers { strung }
 import ./page_helpers {
-  SilentSpeaker, begin_birthday, close_the_clasp, last_notes, last_pitches, spell, try_charm,
+  SilentSpeaker, begin_birthday, close_the_clasp, last_notes, last_pitches, shown, spell, try_charm,
 }
 import ./speaker { Speaker }
 
@@ -40,4 +40,25 @@ test "through a whole childhood, every warning comes true and the medley plays w
 test "random clicks and reloads never break the page" {
   set_time_limit(240s)
   open_tab("/").run_random_steps(200)
+}
+
+test "the first year in README.md goes as it says" {
+  tab = open_tab(
+    "/#gift=hN8wKrXBxensQEkADHgADIsADJ6BqTi1ArQWObUAGHQBGGUCGGEDGHMEGGwFGGUGGG0HGHAIGHAJGGUKGGULGGIMGGUNGGUOGGUPGGUQGG0RGGUSGHATGHMUGG0Da3e6791d"
+  )
+  for button in ["Grow it again", "Replace it"] { tab.click(button) }
+  expect shown(tab, ".charm, h2, .hiding h3") == "T E A Newborn Still hiding 5"
+  for button in ["T sun", "E heart", "A star", "Ring it"] { tab.click(button) }
+  expect shown(tab, ".notice") == "TEA is a new word!"
+  for word in ["EAT", "ATE"] { spell(tab, word) }
+
+  tab.click("Turn one")
+  expect shown(tab, ".offer text") == "S L M"
+  try_charm(tab, 0, 2)
+  expect tab.is_visible("The letter S would come between A and T.")
+  expect shown(tab, ".lost li, .hiding h3") == "EAT ATE New words to find 3"
+  tab.click("Add the charm")
+  expect shown(tab, ".charm") == "T E A S" and shown(tab, ".lost s") == "EAT ATE"
+  spell(tab, "EAST")
+  expect shown(tab, ".kept li") == "EAST TEA"
 }
