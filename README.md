@@ -205,15 +205,22 @@ These are only tested:
 
 ## Known limits
 
-- Stet's pages are experimental, and this one has only been tried in Chromium. No test uses a real sound
-  device.
-- The word list has about 10,000 words and was written for this game, so it lacks some real ones, mostly
-  long. Nothing checks that it's good English.
-- If two tabs save within a few hundredths of a second of each other, one change may be lost, since a
-  browser has no lock on its storage.
-- The check for damage covers a kept bracelet's game, and not its name or its mark as a gift.
-- Removing a bracelet leaves a small mark in the box, so on a device that's quite full even that can't be
-  saved, and the page says so.
+- Stet's pages are experimental, and this one has only been tried in Chromium. The phones were emulated,
+  and no test uses a real sound device.
+- The word list has about 10,000 words and was written for this game, so it lacks some real ones. Most are
+  long, but SENSOR, INNATE, NEATEN and ADO are missing too. Nothing checks that it's good English.
+- Finding a word fixes that birthday and all the earlier ones for good. *Take back this birthday* still
+  shows, but refuses, so a wrong gap that you notice a word later can only be mended by starting over.
+- A double click on that button takes back two birthdays, and the message only names the second charm.
+- On a phone on its side, *Close the clasp and listen* appears where *Add the charm* was, and it asks
+  nothing if no word is hiding. A quick double tap is ignored, but two taps half a second apart finish
+  the game.
+- A save with one damaged word is given up whole. Its text is set aside, but the page can't bring it back.
+- If two tabs save within a few hundredths of a second of each other, one change may be lost with no
+  warning, since a browser has no lock on its storage.
+- Damage to a kept bracelet's name or its mark as a gift isn't noticed, and no control takes that mark off.
+- Removing a bracelet leaves a small mark in the box, so a device that's quite full can't make room that
+  way. The page says that the change wasn't saved, and *Try again* works once there's room.
 - A link can be made by hand, so it doesn't show that its game was played.
 
 ## Working on it
