@@ -42,8 +42,8 @@ fn press_enter(event: KeyEvent) {
   if is_on_button { Window.focus("stage") }
 }
 
-// Whether the other keys that are held make this Enter the browser's business. On the stage itself
-// only Shift does, unless it's held alone and there's been a click since the last Tab.
+// Ctrl, Alt or Meta makes Enter a shortcut, which is left to the browser. On the stage itself it
+// takes Shift instead, and Shift alone doesn't count if there's been a click since the last Tab.
 fn is_shortcut(event: KeyEvent, is_on_stage: Bool) -> Bool {
   if not is_on_stage { return has_command_key(event) }
   event.shift and (has_command_key(event) or not @is_focus_from_click)
